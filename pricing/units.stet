@@ -21,3 +21,9 @@ pub type Mid = Int where 2 <= it <= 2_000_000_000_000_000_000
 
 // Halfway between two Mids, in quarters of an Amount's unit. So it's their sum too.
 pub type Median = Int where 4 <= it <= 4_000_000_000_000_000_000
+
+// A Moment's microseconds, as a plain number, so that a claim can add up over a range of them.
+pub type Instant = Int where -(1 << 59) <= it <= 1 << 59
+
+// The microseconds between two Instants.
+pub type Length = Int where 0 <= it <= 1 << 60
