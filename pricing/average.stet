@@ -1,0 +1,92 @@
+// Weights each price by how long it stood.
+
+import ./timeline { Span, fills, price_at }
+import ./units { Instant, Length }
+
+// An exact time-weighted average, kept as a fraction. `total` adds up the Median at each of `time`
+// microseconds.
+pub data Average { time: Length = 0, total: i128 = 0 }
+  where 4 * i128(time) <= total <= 4_000_000_000_000_000_000 * i128(time)
+
+pub fn Average.add(edit self, other: Average) {
+  claim @time == old @time + other.time and @total == old @total + other.total
+
+  self = Average { time: @time + other.time, total: @total + other.total }
+}
+
+// Averages the prices in `spans`, over just the time when `partner` has a price too. That's how the
+// two legs of a cross are kept to the same time. A pair that's used alone is its own partner.
+pub fn weigh(spans: [Span], partner: [Span], from: Instant, to: Instant) -> Average {
+  proved require fills(spans, from, to) and fills(partner, from, to)
+
+  claim result.time == shared_time(spans, partner, from, to)
+  claim result.total == shared_total(spans, partner, from, to)
+
+  var average = Average {}, now = from, i = 0, j = 0
+  while now < to {
+    invariant from <= now <= to and 0 <= i and 0 <= j
+    invariant now == to or (i < spans.size and spans[i].from <= now < spans[i].to)
+    invariant now == to or (j < partner.size and partner[j].from <= now < partner[j].to)
+    invariant average.time == shared_time(spans, partner, from, now)
+    invariant average.total == shared_total(spans, partner, from, now)
+
+    change = min(spans[i].to, partner[j].to)
+    proof spans_hold(spans, partner, i, j, from, now, change, to)
+    if spans[i].price is some(price) and partner[j].price is not none {
+      average.add(Average { time: change - now, total: i128(price) * (change - now) })
+    }
+
+    if spans[i].to == change { i += 1 }
+    if partner[j].to == change { j += 1 }
+    now = change
+  }
+
+  average
+}
+
+// The number of microseconds at which both have a price.
+pub spec fn shared_time(spans: [Span], partner: [Span], from: Int, to: Int) -> Int {
+  range_list(from, to)
+    .count(now => price_at(spans, now) is not none and price_at(partner, now) is not none)
+}
+
+// The sum of the prices in `spans` at each of those microseconds.
+pub spec fn shared_total(spans: [Span], partner: [Span], from: Int, to: Int) -> Int {
+  range_list(from, to)
+    .sum(now => if price_at(partner, now) is none { 0 } else { price_at(spans, now) else 0 })
+}
+
+proof fn spans_hold(
+  spans: [Span],
+  partner: [Span],
+  i: Int,
+  j: Int,
+  from: Int,
+  now: Int,
+  change: Int,
+  to: Int,
+) {
+  require fills(spans, from, to),
+    fills(partner, from, to),
+    0 <= i < spans.size,
+    0 <= j < partner.size
+  require from <= now <= change
+  require spans[i].from <= now and change <= spans[i].to
+  require partner[j].from <= now and change <= partner[j].to
+
+  spec length = if spans[i].price is none or partner[j].price is none { 0 } else { change - now }
+  claim shared_time(spans, partner, from, change) == shared_time(spans, partner, from, now) + length
+  claim shared_total(spans, partner, from, change)
+    == shared_total(spans, partner, from, now) + (spans[i].price else 0) * length
+
+  prove every later in now..change { price_at(spans, later) == spans[i].price }
+  prove every later in now..change { price_at(partner, later) == partner[j].price }
+}
+
+// Cutting time into more spans, as more frequent quotes do, doesn't change an average.
+pub proof fn only_prices_matter(a: [Span], b: [Span], from: Instant, to: Instant) {
+  require fills(a, from, to), fills(b, from, to)
+  require every now in from..to { price_at(a, now) == price_at(b, now) }
+
+  claim weigh(a, a, from, to) == weigh(b, b, from, to)
+}
