@@ -1,0 +1,81 @@
+// Turns exact averages into a decimal rate. This is the only place where a price is rounded.
+
+import big
+import ./average { Average }
+import ./units { Amount, max_amount }
+
+// How a rate is rounded to its last decimal place.
+pub table Rounding | mode: Round {
+  half_up          | :half_up
+  half_even        | :half_even
+  down             | :down
+  up               | :up
+}
+
+// A rate is the price of `per` units of a currency, to `places` decimal places.
+pub data Format { per: Int, places: Int, rounding: Rounding } where per >= 1 and 0 <= places <= 9
+
+// One pair's average on the way from a currency to the home currency. It's inverted if the banks
+// quote that pair the other way round.
+pub data Factor { average: Average, is_inverted: Bool }
+
+// Returns the product of the factors, or none if that rounds to zero or is too large.
+pub fn rate_of(factors: [Factor], format: Format) -> Amount? {
+  require factors.all(factor => factor.average.time > 0)
+
+  spec units = rounded(factors, format).value() * 10.power(9 - format.places)
+  claim (result is not none) == (0 < units <= 1_000_000_000_000_000_000)
+  claim if result is some(rate) { rate.units == units }
+
+  all_places = rounded(factors, format).mul_int(10.pow(9 - format.places))
+  rate = Amount.units(try all_places.to_int())
+  if 0 < rate <= max_amount { rate } else { none }
+}
+
+// Returns the rate as a count of its last decimal place.
+fn rounded(factors: [Factor], format: Format) -> big.Integer {
+  require factors.all(factor => factor.average.time > 0)
+
+  claim big.is_rounded_quotient(
+    result.value(),
+    numerator(factors) * format.per * 10.power(format.places),
+    denominator(factors),
+    format.rounding.mode,
+  )
+
+  var top = big.Integer.from_int(1), bottom = big.Integer.from_int(1)
+  for i, factor in factors {
+    invariant top.value() == numerator(factors[..i]) and bottom.value() == denominator(factors[..i])
+    invariant bottom.value() > 0
+
+    total = big.Integer.from_i128(factor.average.total)
+    total_at_par = big.Integer.from_i128(i128(factor.average.time) * median_of_one)
+    top = top.mul(if factor.is_inverted { total_at_par } else { total })
+    bottom = bottom.mul(if factor.is_inverted { total } else { total_at_par })
+  }
+
+  scaled = top.mul_int(format.per).mul_int(10.pow(format.places))
+  scaled.div_rounded(bottom, format.rounding.mode) else panic("every average is above zero")
+}
+
+// The Median that stands for a price of exactly 1.
+const median_of_one = 4_000_000_000
+
+// The exact product of the factors is `numerator` over `denominator`.
+pub spec fn numerator(factors: [Factor]) -> Int {
+  last = factors.last() else return 1
+  numerator(factors[..factors.size - 1])
+    * if last.is_inverted { last.average.time * 4_000_000_000 } else { last.average.total }
+}
+
+pub spec fn denominator(factors: [Factor]) -> Int {
+  last = factors.last() else return 1
+  denominator(factors[..factors.size - 1])
+    * if last.is_inverted { last.average.total } else { last.average.time * 4_000_000_000 }
+}
+
+// Writes a rate with exactly the places that it was rounded to.
+pub fn rate_text(rate: Amount, format: Format) -> Text {
+  all_places = rate.text()
+  all_places[..all_places.size - (9 - format.places)].trim_suffix(".")
+}
