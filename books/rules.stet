@@ -1,0 +1,114 @@
+// The accountants' policy, which the caller gives once. No field has a range in its type, because a
+// value out of range would stop a call from C, where a failure can say what to mend.
+
+import /pricing/consensus { Quorum }
+import /pricing/market { Market }
+import /pricing/rate { Format, Rounding }
+import /pricing/units { Length, Percent, Share }
+
+pub data Rules {
+  // The currency that the books are kept in, such as "JPY".
+  home: Text,
+  // The currency to go through when direct quotes are too thin, such as "USD".
+  via: Text,
+  banks: List<Text>,
+  pairs: List<Pair>,
+  // The currencies to report a rate for, in order.
+  currencies: List<Currency>,
+  // How much of a period needs a price for it to have a rate. It's above 0, and at most 100.
+  min_coverage: Percent,
+  rounding: Rounding,
+  // How far a quote's stamp may be from the feed's clock when it's pushed, either way.
+  max_skew: Duration,
+}
+
+// A pair that the banks quote.
+pub data Pair {
+  // "USD/JPY" is the price of one dollar in yen.
+  name: Text,
+  // A quote is stale from this age on.
+  max_age: Duration,
+  // A quote is a stray if it's further than this from the median of the fresh ones.
+  max_deviation: Percent,
+  // The pair has a price only while this many banks are neither stale nor stray.
+  min_banks: Int,
+}
+
+// A currency's rate is the price of `per` units of it, to `places` decimal places.
+pub data Currency { code: Text, per: Int, places: Int }
+
+pub data BadRules { message: Text }
+
+fn reject(take message: Text) -> never fails BadRules { fail BadRules { message } }
+
+// A bank that was listed twice would count twice, and a pair would have two prices.
+pub fn Rules.check_names(self) fails BadRules {
+  claim if succeeds { all_differ(@banks) }
+
+  if find_repeat(@banks) is some(bank) { reject("the bank {bank} is listed twice") }
+  if find_repeat(@currencies.map(currency => currency.code)) is some(code) {
+    reject("the currency {code} is listed twice")
+  }
+
+  var both_ways = List<Text>()
+  for pair in @pairs {
+    [base, quote] = pair.name.split('/').list() else reject_name(pair)
+    if base.is_empty() or quote.is_empty() or base == quote { reject_name(pair) }
+    both_ways.push(pair.name)
+    both_ways.push("{quote}/{base}")
+  }
+
+  if find_repeat(both_ways) is some(name) { reject("the pair {name} is listed twice") }
+}
+
+fn reject_name(pair: Pair) -> never fails BadRules {
+  reject("the pair {pair.name} needs a name like USD/JPY")
+}
+
+pub spec fn all_differ(names: [Text]) -> Bool {
+  every j in 0..names.size {
+    every i in 0..j { names[i] != names[j] }
+  }
+}
+
+fn find_repeat(names: [Text]) -> Text? {
+  claim if result is none { all_differ(names) }
+
+  for i, name in names {
+    if names[..i].has(name) { return name }
+  }
+
+  none
+}
+
+pub fn Rules.checked_coverage(self) -> Share fails BadRules {
+  claim if succeeds { result == @min_coverage and result > 0 }
+
+  if not 0 < @min_coverage <= 100 { reject("min_coverage has to be above 0 and at most 100") }
+  @min_coverage
+}
+
+pub fn Rules.checked_skew(self) -> Length fails BadRules {
+  if @max_skew < 0s { reject("max_skew can't be negative") }
+  @max_skew.micros()
+}
+
+pub fn Rules.new_market(self, pair: Pair) -> Market fails BadRules {
+  if pair.max_age <= 0s { reject("{pair.name} needs a max_age above 0") }
+  if not 0 <= pair.max_deviation <= 100 {
+    reject("{pair.name} needs a max_deviation from 0 to 100")
+  }
+
+  if not 1 <= pair.min_banks <= @banks.size {
+    reject("{pair.name} needs a min_banks from 1 to the number of banks")
+  }
+
+  quorum = Quorum { min_banks: pair.min_banks, max_deviation: pair.max_deviation }
+  Market.new(@banks.size, pair.max_age.micros(), quorum)
+}
+
+pub fn Rules.format_of(self, currency: Currency) -> Format fails BadRules {
+  if currency.per < 1 { reject("{currency.code} needs a per of at least 1") }
+  if not 0 <= currency.places <= 9 { reject("{currency.code} needs from 0 to 9 places") }
+  Format { per: currency.per, places: currency.places, rounding: @rounding }
+}
