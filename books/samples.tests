@@ -1,6 +1,9 @@
-// Rules that several modules' tests share.
+// Samples that several modules' tests share.
 
 import ./rules { Currency, Pair, Rules }
+import /pricing/market { LeftOut, Survey }
+import /pricing/timeline { Span }
+import /pricing/units { Amount, Instant }
 
 pub fn pair(name: Str) -> Pair { Pair { name, max_age: 60s, max_deviation: 1, min_banks: 2 } }
 
@@ -21,4 +24,18 @@ pub fn tokyo_rules() -> Rules {
     rounding: :half_up,
     max_skew: 2s,
   }
+}
+
+// For each of those pairs, a survey of the first 100 microseconds in which it has a price from the
+// start until some time, and none after that. No bank is left out.
+pub fn surveys_of(prices: [(Amount, Instant)]) -> List<Survey> {
+  prices.map(((price, until)) => {
+    var spans = List<Span>()
+    if until > 0 {
+      spans.push(Span { from: 0, to: until, price: price.units * 4 })
+    }
+
+    if until < 100 { spans.push(Span { from: until, to: 100, price: none }) }
+    Survey { spans, left_out: List.filled(3, LeftOut {}) }
+  })
 }

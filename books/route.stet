@@ -1,0 +1,108 @@
+// A way from one currency to another, through one pair or two, with its running totals for the
+// current period.
+
+import ./report { Evidence, Exclusion }
+import ./rules { Rules }
+import /pricing/average { Average, shared_time, shared_total, weigh }
+import /pricing/market { LeftOut, Survey }
+import /pricing/rate { Factor }
+import /pricing/timeline { fills }
+import /pricing/units { Instant, Length, Percent, whole }
+
+// `pair` is a place in the rules' pairs, and `left_out` has an item for each bank.
+pub data Leg { pair: Size, factor: Factor, left_out: List<LeftOut> }
+
+// Returns the leg that prices `from` in `to`, if the banks quote that pair either way round.
+pub fn Leg.find(rules: Rules, from: Str, to: Str) -> Leg? {
+  pair =
+    try rules.pairs.find_where(pair => pair.name == "{from}/{to}" or pair.name == "{to}/{from}")
+  is_inverted = rules.pairs[pair].name != "{from}/{to}"
+  Leg.new(pair, is_inverted, rules.banks.size)
+}
+
+fn Leg.new(pair: Size, is_inverted: Bool, bank_count: Size) -> Leg {
+  Leg {
+    pair,
+    factor: Factor { average: Average {}, is_inverted },
+    left_out: List.filled(bank_count, LeftOut {}),
+  }
+}
+
+fn Leg.record(edit self, survey: Survey, partner: Survey, from: Instant, to: Instant) {
+  proved require fills(survey.spans, from, to) and fills(partner.spans, from, to)
+
+  claim @factor.average.time
+    == old @factor.average.time + shared_time(survey.spans, partner.spans, from, to)
+  claim @factor.average.total
+    == old @factor.average.total + shared_total(survey.spans, partner.spans, from, to)
+
+  @factor.average.add(weigh(survey.spans, partner.spans, from, to))
+  for bank, left_out in survey.left_out {
+    @left_out[bank].stale += left_out.stale
+    @left_out[bank].stray += left_out.stray
+  }
+}
+
+pub type Route { pub readonly legs: List<Leg> }
+  claim 1 <= @legs.size <= 2
+  // Both legs of a cross have the same coverage.
+  claim @legs.all(leg => leg.factor.average.time == @legs[0].factor.average.time)
+
+pub fn Route.direct(rules: Rules, currency: Str) -> Route? {
+  Route { legs: [try Leg.find(rules, currency, rules.home)] }
+}
+
+pub fn Route.cross(rules: Rules, currency: Str) -> Route? {
+  Route {
+    legs: [try Leg.find(rules, currency, rules.via), try Leg.find(rules, rules.via, rules.home)],
+  }
+}
+
+// Adds a stretch of time. `surveys` has an item for each of the rules' pairs.
+pub fn Route.record(edit self, surveys: [Survey], from: Instant, to: Instant) {
+  proved require every survey in surveys { fills(survey.spans, from, to) }
+
+  first = surveys[@legs[0].pair]
+  last = surveys[@legs[@legs.size - 1].pair]
+  @legs[0].record(first, last, from, to)
+  if @legs.size == 2 { @legs[1].record(last, first, from, to) }
+}
+
+// Clears the totals, for a new period.
+pub fn Route.clear(edit self) {
+  claim @covered() == 0
+
+  @legs = @legs.map(leg => Leg.new(leg.pair, leg.factor.is_inverted, leg.left_out.size))
+}
+
+// Returns how long every leg had a price at once.
+pub fn Route.covered(self) -> Length { @legs[0].factor.average.time }
+
+pub fn Route.factors(self) -> List<Factor> { @legs.map(leg => leg.factor) }
+
+pub fn Route.evidence(self, rules: Rules, period_length: Length) -> Evidence {
+  require period_length > 0
+
+  claim result.covered.micros() == @covered()
+  claim result.coverage.units == @covered() * 10_000 / period_length
+
+  var exclusions = List<Exclusion>()
+  for leg in @legs {
+    for bank, left_out in leg.left_out {
+      if left_out == LeftOut {} { continue }
+      exclusions.push(Exclusion {
+        bank: rules.banks[bank],
+        pair: rules.pairs[leg.pair].name,
+        stale: left_out.stale * 1us,
+        stray: left_out.stray * 1us,
+      })
+    }
+  }
+
+  Evidence {
+    pairs: @legs.map(leg => rules.pairs[leg.pair].name),
+    covered: @covered() * 1us,
+    coverage: Percent.units(Int(i128(@covered()) * whole / period_length)),
+    exclusions,
+  }
+}
