@@ -1,0 +1,97 @@
+// One currency's routes over the current period, and the choice between them.
+
+import ./report { Booking, Evidence, Outcome, Rate }
+import ./route { Route }
+import ./rules { BadRules, Currency, Rules }
+import /pricing/market { Survey }
+import /pricing/rate { Format, rate_of, rate_text }
+import /pricing/timeline { fills }
+import /pricing/units { Instant, Length, Share }
+
+pub type Tally { code: Text, format: Format, direct: Route?, cross: Route? }
+
+pub fn Tally.new(rules: Rules, currency: Currency) -> Tally fails BadRules {
+  code = currency.code
+  if code == rules.home { fail BadRules { message: "{code} is the home currency" } }
+
+  direct = Route.direct(rules, code)
+  cross = Route.cross(rules, code)
+  if direct is none and cross is none {
+    fail BadRules { message: "no pairs lead from {code} to {rules.home}" }
+  }
+
+  Tally { code, format: rules.format_of(currency), direct, cross }
+}
+
+// Adds a stretch of time. `surveys` has an item for each of the rules' pairs.
+pub fn Tally.record(edit self, surveys: [Survey], from: Instant, to: Instant) {
+  proved require every survey in surveys { fills(survey.spans, from, to) }
+
+  if edit @direct is some(route) { route.record(surveys, from, to) }
+  if edit @cross is some(route) { route.record(surveys, from, to) }
+}
+
+// Clears the totals, for a new period.
+pub fn Tally.clear(edit self) {
+  if edit @direct is some(route) { route.clear() }
+  if edit @cross is some(route) { route.clear() }
+}
+
+pub fn Tally.booking(self, rules: Rules, min_coverage: Share, period_length: Length) -> Booking {
+  require min_coverage > 0, period_length > 0
+
+  claim follows_coverage(result, min_coverage, period_length)
+  claim if result.outcome is :direct(rate) {
+    @direct is some(route) and rate_of(route.factors(), @format) == rate.value
+  }
+
+  claim if result.outcome is :cross(rate) {
+    @cross is some(route) and rate_of(route.factors(), @format) == rate.value
+  }
+
+  claim if result.outcome is :out_of_range {
+    used = if covers(result.direct, min_coverage, period_length) { @direct } else { @cross }
+    used is some(route) and rate_of(route.factors(), @format) is none
+  }
+
+  // Nothing is ever booked at zero.
+  claim if result.outcome is :direct(rate) | :cross(rate) { rate.value > 0 }
+
+  direct = @direct.map(route => route.evidence(rules, period_length))
+  cross = @cross.map(route => route.evidence(rules, period_length))
+  outcome = if @direct is some(route) and is_enough(direct, min_coverage) {
+    if @rate_by(route) is some(rate) { Outcome.direct(rate) } else { :out_of_range }
+  } else if @cross is some(route) and is_enough(cross, min_coverage) {
+    if @rate_by(route) is some(rate) { Outcome.cross(rate) } else { :out_of_range }
+  } else {
+    :too_thin
+  }
+
+  Booking { currency: @code, per: @format.per, outcome, direct, cross }
+}
+
+// The coverage is rounded down to the same places as the minimum, so this comparison is exact.
+fn is_enough(evidence: Evidence?, min_coverage: Share) -> Bool {
+  evidence is some(found) and found.coverage >= min_coverage
+}
+
+fn Tally.rate_by(self, route: Route) -> Rate? {
+  value = try rate_of(route.factors(), @format)
+  Rate { value, text: rate_text(value, @format) }
+}
+
+// A booking's outcome is the one that its own evidence calls for.
+pub spec fn follows_coverage(booking: Booking, min_coverage: Share, period_length: Int) -> Bool {
+  has_direct = covers(booking.direct, min_coverage, period_length)
+  has_cross = covers(booking.cross, min_coverage, period_length)
+  match booking.outcome {
+    :direct(_) => has_direct
+    :cross(_) => has_cross and not has_direct
+    :out_of_range => has_direct or has_cross
+    :too_thin => not has_direct and not has_cross
+  }
+}
+
+spec fn covers(evidence: Evidence?, min_coverage: Share, period_length: Int) -> Bool {
+  evidence is some(found) and found.covered.micros() * 10_000 >= min_coverage.units * period_length
+}
