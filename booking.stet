@@ -1,1 +1,166 @@
 // Turns several banks' streaming quotes into one booking rate per currency for each period.
+//
+// The caller keeps the connections and the clock. It pushes each quote as it comes, and closes each
+// period when it's over. Time that no quote can still arrive for is *settled*: it's added to the
+// period's totals, and its quotes are forgotten.
+
+import ./books/report { Period, Report }
+import ./books/rules { BadRules, Rules, all_differ }
+import ./books/tally { Tally, follows_coverage }
+import ./pricing/history { Tick }
+import ./pricing/market { Market }
+import ./pricing/units { Amount, Instant, Length, Share, max_amount }
+
+// A quote comes from outside, so its fields take any value, and a bad one is refused. Text that
+// wasn't UTF-8 or a Moment out of range would stop a call from C.
+pub data Quote {
+  bank: [u8],
+  pair: [u8],
+  // For a bank that gives a single price, these are equal.
+  bid: Amount,
+  ask: Amount,
+  // When the bank gave the quote, in microseconds since 1970 began in UTC.
+  stamp_micros: Int,
+}
+
+pub table Refusal | reason: Str {
+  unknown_bank    | "the bank isn't in the rules"
+  unknown_pair    | "the pair isn't in the rules"
+  bad_price       | "a price has to be above 0 and at most a billion"
+  bid_above_ask   | "the bid is above the ask"
+  too_late        | "the stamp is too far behind the feed's clock"
+  too_early       | "the stamp is too far ahead of the feed's clock"
+}
+
+pub table BadPeriod | reason: Str {
+  empty             | "a period has to end after it starts"
+  overlapping       | "the next period starts before this one ends"
+  not_over          | "quotes for this period may still arrive"
+}
+
+// Settling visits every pair and route, so it waits until there's at least this much time to do.
+const settling_step = 1s
+
+pub type Builder {
+  rules: Rules,
+  min_coverage: Share,
+  max_skew: Length,
+  // One for each of the rules' pairs.
+  markets: List<Market>,
+  // One for each of the rules' currencies.
+  tallies: List<Tally>,
+  period: Period,
+  // All time before this is settled.
+  settled: Instant = -(1 << 59),
+} where min_coverage > 0 and period.start < period.end and settled <= period.end.micros()
+  claim all_differ(@rules.banks)
+
+// Makes a builder for its first period. Quotes may be pushed before that starts.
+export fn Builder.new(rules: Rules, period: Period) -> Builder fails BadRules | BadPeriod {
+  claim if succeeds {
+    result.rules == rules
+      and result.period == period
+      and result.min_coverage == rules.min_coverage
+      and result.max_skew == rules.max_skew.micros()
+  }
+
+  rules.check_names()
+  if period.start >= period.end { fail BadPeriod.empty }
+
+  Builder {
+    rules,
+    min_coverage: rules.checked_coverage(),
+    max_skew: rules.checked_skew(),
+    markets: rules.pairs.map(pair => rules.new_market(pair)),
+    tallies: rules.currencies.map(currency => Tally.new(rules, currency)),
+    period,
+  }
+}
+
+// Takes in a quote. `now` is the time on the feed's own clock. It's needed because a bank's stamp
+// can't be trusted to move time on: one in the wrong time zone would end everyone's period.
+export fn Builder.push(edit self, quote: Quote, now: Moment) fails Refusal {
+  claim succeeds
+    == old (@rules.banks.any(name => name.bytes == quote.bank)
+      and @rules.pairs.any(pair => pair.name.bytes == quote.pair)
+      and 0 < quote.bid <= quote.ask <= 1_000_000_000
+      and (quote.stamp_micros - now.micros()).abs() <= @max_skew
+      and @settled <= quote.stamp_micros <= 1 << 59)
+
+  claim if fails { identical(self, old self) }
+
+  bank = @rules.banks.find_where(name => name.bytes == quote.bank) else fail Refusal.unknown_bank
+  pair =
+    @rules.pairs.find_where(pair => pair.name.bytes == quote.pair) else fail Refusal.unknown_pair
+  if not (0 < quote.bid <= max_amount and 0 < quote.ask <= max_amount) { fail Refusal.bad_price }
+  if quote.bid > quote.ask { fail Refusal.bid_above_ask }
+
+  // The second test only matters if the feed's clock has gone back.
+  earliest = now.micros() - @max_skew
+  if quote.stamp_micros < earliest or quote.stamp_micros < @settled { fail Refusal.too_late }
+  if quote.stamp_micros > now.micros() + @max_skew { fail Refusal.too_early }
+  at = Instant.of(quote.stamp_micros) else fail Refusal.too_early
+
+  @markets[pair].add(bank, Tick { at, mid: quote.bid.units + quote.ask.units })
+
+  // Forgetting moves the quotes that are left, so a step is also at least as long as they span.
+  until = min(earliest, @period.end.micros())
+  if until - @settled >= max(settling_step.micros(), @max_skew) { @settle(until) }
+}
+
+// Reports on the current period, and moves on to `next`, which may start later than this one ends.
+// `now` has to be at least `max_skew` past the end. Quotes that were stamped after the end are kept
+// for later periods.
+export fn Builder.close(edit self, now: Moment, next: Period) -> Report fails BadPeriod {
+  spec closed = old @period
+
+  claim succeeds
+    == (closed.end <= next.start < next.end and now.micros() - closed.end.micros() >= old @max_skew)
+
+  claim if fails { identical(self, old self) }
+  claim if succeeds { result.period == closed and @period == next }
+  claim if succeeds {
+    every booking in result.bookings {
+      follows_coverage(booking, old @min_coverage, (closed.end - closed.start).micros())
+    }
+  }
+
+  if next.start >= next.end { fail BadPeriod.empty }
+  if next.start < @period.end { fail BadPeriod.overlapping }
+  if (now - @period.end).micros() < @max_skew { fail BadPeriod.not_over }
+
+  @settle(@period.end.micros())
+  length = (@period.end - @period.start).micros()
+  report = Report {
+    period: @period,
+    bookings: @tallies.map(tally => tally.booking(@rules, @min_coverage, length)),
+  }
+
+  for edit tally in @tallies { tally.clear() }
+  @period = next
+  report
+}
+
+fn Builder.settle(edit self, until: Instant) {
+  require @settled <= until <= @period.end.micros()
+
+  // Time before the period's start isn't counted, though a quote from then may still be fresh.
+  from = max(@settled, @period.start.micros())
+  if from < until {
+    surveys = @markets.map(market => market.survey(from, until))
+    for edit tally in @tallies { tally.record(surveys, from, until) }
+  }
+
+  for edit market in @markets { market.forget_before(until) }
+  @settled = until
+}
+
+// Reads a price such as "150.125" exactly. It's none if the text isn't a number, is too large to
+// hold, or has a digit other than 0 beyond the ninth decimal place.
+export fn read_price(text: [u8]) -> Amount? { Amount.read(try text.utf8()) }
+
+// Says why a quote was refused.
+export fn Refusal.message(self) -> Text { @reason }
+
+// Says what's wrong with a period.
+export fn BadPeriod.message(self) -> Text { @reason }
