@@ -1,0 +1,286 @@
+// Compares the builder with a slow model that's written from the spec and NOTES.md. The model keeps
+// every quote, looks at every beat of a period separately, and works in fractions. It calls none of
+// the library's code.
+
+import big
+import random
+import /booking { Builder, Quote }
+import /books/report { Booking, Evidence, Exclusion, Outcome, Period }
+import /books/rules { Currency, Pair, Rules }
+import /pricing/rate { Rounding }
+import /pricing/units { Amount, Percent }
+
+// Everything happens on a beat, so nothing changes between two of them.
+const beat = 250ms
+
+// The bottom is always positive.
+data Fraction { top: big.Integer, bottom: big.Integer }
+
+fn ratio(top: Int, bottom: Int) -> Fraction {
+  Fraction { top: big.Integer.from_int(top), bottom: big.Integer.from_int(bottom) }
+}
+
+fn Fraction.plus(self, other: Fraction) -> Fraction {
+  Fraction {
+    top: @top.mul(other.bottom).add(other.top.mul(@bottom)),
+    bottom: @bottom.mul(other.bottom),
+  }
+}
+
+fn Fraction.times(self, other: Fraction) -> Fraction {
+  Fraction { top: @top.mul(other.top), bottom: @bottom.mul(other.bottom) }
+}
+
+fn Fraction.is_below(self, other: Fraction) -> Bool {
+  @top.mul(other.bottom).compare(other.top.mul(@bottom)) < 0
+}
+
+fn Fraction.rounded(self, rounding: Rounding) -> Int {
+  floor = @top.div_rem_floor(@bottom)?.quotient.to_int() else panic("the sample rates are small")
+  half = ratio(2 * floor + 1, 2)
+  goes_up = match rounding {
+    :down => false
+    :up => ratio(floor, 1).is_below(self)
+    :half_up => not @is_below(half)
+    :half_even => half.is_below(self) or (not @is_below(half) and floor % 2 == 1)
+  }
+
+  floor + Int(goes_up)
+}
+
+fn middle(values: [Fraction]) -> Fraction {
+  var sorted = copy values
+  sorted.sort_with((a, b) => a.is_below(b))
+  half = sorted.size / 2
+  if sorted.size % 2 == 1 {
+    sorted[half]
+  } else {
+    sorted[half - 1].plus(sorted[half]).times(ratio(1, 2))
+  }
+}
+
+// A quote as the feed logs it.
+data Logged { bank: Text, pair: Text, bid: Amount, ask: Amount, stamp: Moment }
+
+// One pair at one beat.
+data Snapshot { price: Fraction?, stale: List<Text>, stray: List<Text> }
+
+fn snapshot(rules: Rules, log: [Logged], pair: Pair, now: Moment) -> Snapshot {
+  var fresh = Map<Text, Fraction>(), stale = List<Text>(), stray = List<Text>()
+  for bank in rules.banks {
+    own = log.filter(quote => quote.bank == bank and quote.pair == pair.name and quote.stamp <= now)
+    if own.sorted_by(quote => quote.stamp).last() is some(quote)
+        and now - quote.stamp < pair.max_age {
+      fresh[bank] = ratio(quote.bid.units + quote.ask.units, 2_000_000_000)
+    } else {
+      stale.push(bank)
+    }
+  }
+
+  var counted = List<Fraction>()
+  for bank, mid in fresh {
+    center = middle(fresh.values())
+    lowest = center.times(ratio(10_000 - pair.max_deviation.units, 10_000))
+    highest = center.times(ratio(10_000 + pair.max_deviation.units, 10_000))
+    if mid.is_below(lowest) or highest.is_below(mid) { stray.push(bank) } else { counted.push(mid) }
+  }
+
+  Snapshot {
+    price: if counted.size >= pair.min_banks { middle(counted) } else { none },
+    stale,
+    stray,
+  }
+}
+
+// `rate` is there if the coverage is enough.
+data Attempt { evidence: Evidence, rate: Fraction? }
+
+// Tries the route through the currencies in `path`. Returns none if one of its pairs isn't quoted.
+fn attempt(rules: Rules, log: [Logged], period: Period, path: [Text]) -> Attempt? {
+  beats = (period.end - period.start) / beat
+  var pairs = List<Pair>()
+  for i in 1..path.size {
+    pairs.push(
+      try rules.pairs.first_where(
+        pair => [path[i - 1], path[i]].all(code => pair.name.contains(code))
+      )
+    )
+  }
+
+  legs = pairs.map(
+    pair => List.filled_by(beats, n => snapshot(rules, log, pair, period.start + beat * n))
+  )
+  shared = List.filled_by(beats, n => n).filter(n => legs.all(leg => leg[n].price is not none))
+
+  var rate = ratio(1, 1), exclusions = List<Exclusion>()
+  for i, leg in legs {
+    var mean = ratio(0, 1)
+    for price in shared.filter_map(n => leg[n].price) {
+      mean = mean.plus(price.times(ratio(1, shared.size)))
+    }
+
+    is_as_quoted = pairs[i].name.starts_with(path[i])
+    rate =
+      rate.times(if is_as_quoted { mean } else { Fraction { top: mean.bottom, bottom: mean.top } })
+
+    for bank in rules.banks {
+      stale = beat * leg.count(each_beat => each_beat.stale.has(bank))
+      stray = beat * leg.count(each_beat => each_beat.stray.has(bank))
+      if stale + stray > 0s {
+        exclusions.push(Exclusion { bank, pair: pairs[i].name, stale, stray })
+      }
+    }
+  }
+
+  is_thin = ratio(shared.size, beats).is_below(ratio(rules.min_coverage.units, 10_000))
+  Attempt {
+    evidence: Evidence {
+      pairs: pairs.map(pair => pair.name),
+      covered: beat * shared.size,
+      coverage: Percent.units(10_000 * shared.size / beats),
+      exclusions,
+    },
+    rate: if is_thin { none } else { rate },
+  }
+}
+
+fn expect_as_modeled(
+  booking: Booking,
+  rules: Rules,
+  log: [Logged],
+  period: Period,
+  currency: Currency,
+) {
+  direct = attempt(rules, log, period, [currency.code, rules.home])
+  cross = if currency.code == rules.via {
+    none
+  } else {
+    attempt(rules, log, period, [currency.code, rules.via, rules.home])
+  }
+
+  expect booking.currency == currency.code and booking.per == currency.per
+  expect booking.direct == direct?.evidence and booking.cross == cross?.evidence
+
+  exact = direct?.rate else cross?.rate
+  if exact is some(rate) {
+    digits = rate.times(ratio(currency.per * 10.pow(currency.places), 1)).rounded(rules.rounding)
+    if digits == 0 {
+      expect booking.outcome == :out_of_range
+    } else {
+      expect booking.outcome is :direct(booked) | :cross(booked)
+        and booked.value.units == digits * 10.pow(9 - currency.places)
+
+      expect (booking.outcome is :direct(_)) == (direct?.rate is not none)
+    }
+  } else {
+    expect booking.outcome == :too_thin
+  }
+}
+
+const usual_prices: List<(Text, Amount)> = [
+  ("USD/JPY", 150),
+  ("EUR/JPY", 163),
+  ("EUR/USD", 1.08),
+  ("JPY/KRW", 9.1),
+  ("USD/KRW", 1370),
+]
+
+fn random_rules(edit rng: random.Rng) -> Rules {
+  bank_count = rng.between(1, 5)
+  Rules {
+    home: "JPY",
+    via: "USD",
+    banks: List.filled_by(bank_count, n => "bank {n}"),
+    pairs: usual_prices.map(((name, _)) => Pair {
+      name,
+      max_age: beat * rng.between(1, 16),
+      max_deviation: Percent.units(10 * rng.below(8)),
+      min_banks: rng.between(1, min(bank_count, 3)),
+    }),
+    currencies: ["USD", "EUR", "KRW"].map(code => Currency {
+      code: Text(code),
+      per: if rng.chance(0.5) { 1 } else { 100 },
+      places: rng.below(10),
+    }),
+    min_coverage: Percent(10 * rng.between(1, 10)),
+    rounding: Rounding.all[rng.below(4)],
+    max_skew: beat * rng.below(6),
+  }
+}
+
+// Prices are mostly on a coarse grid, so that there are ties. Some stamps are too far from `now`.
+fn random_quote(edit rng: random.Rng, rules: Rules, now: Moment) -> Logged {
+  (pair, usual) = usual_prices[rng.below(usual_prices.size)]
+  bid = Amount.units(
+    usual.units / 1000 * if rng.chance(0.1) { 1100 } else { rng.between(997, 1003) }
+  )
+  spread = Amount.units(if rng.chance(0.5) { 0 } else { rng.below(100_000) })
+  reach = rules.max_skew / beat + 1
+  stamp = now + beat * rng.between(-reach, reach)
+  Logged { bank: rules.banks[rng.below(rules.banks.size)], pair, bid, ask: bid + spread, stamp }
+}
+
+fn random_period(edit rng: random.Rng, after: Moment) -> Period {
+  start = after + beat * if rng.chance(0.5) { 0 } else { rng.below(12) }
+  Period { start, end: start + beat * rng.between(1, 24) }
+}
+
+// Runs three periods, and returns their outcomes.
+fn run_against_model(seed: Int) -> List<Outcome> {
+  var rng = random.new(seed)
+  rules = random_rules(edit rng)
+  var now = Moment.from_seconds(-5), period = random_period(edit rng, now)
+  var builder = Builder.new(rules, period), log = List<Logged>(), outcomes = List<Outcome>()
+  for _ in 0..3 {
+    closing_time = period.end + rules.max_skew + beat * rng.below(6)
+    while now < closing_time {
+      for _ in 0..rng.below(3 * rules.banks.size) {
+        quote = random_quote(edit rng, rules, now)
+        is_taken = push(edit builder, quote, now)
+        expect is_taken == ((quote.stamp - now).abs() <= rules.max_skew)
+        if is_taken { log.push(quote) }
+      }
+
+      now += beat
+    }
+
+    next = random_period(edit rng, period.end)
+    report = builder.close(now, next)
+    expect report.period == period and report.bookings.size == rules.currencies.size
+    for i, booking in report.bookings {
+      expect_as_modeled(booking, rules, log, period, rules.currencies[i])
+      outcomes.push(booking.outcome)
+    }
+
+    period = next
+  }
+
+  outcomes
+}
+
+fn push(edit builder: Builder, logged: Logged, now: Moment) -> Bool {
+  quote = Quote {
+    bank: logged.bank.bytes,
+    pair: logged.pair.bytes,
+    bid: logged.bid,
+    ask: logged.ask,
+    stamp_micros: logged.stamp.micros(),
+  }
+
+  builder.push(quote, now) catch _ { return false }
+  true
+}
+
+test "every report agrees with the model" (seed: Int) {
+  set_time_limit(120s)
+  _ = run_against_model(seed)
+}
+
+test "the random runs reach every outcome" {
+  set_time_limit(120s)
+  outcomes = List.filled_by(40, seed => run_against_model(seed)).flat_map(run => run)
+  expect outcomes.count(outcome => outcome is :direct(_)) >= 50
+  expect outcomes.count(outcome => outcome is :cross(_)) >= 10
+  expect outcomes.count(outcome => outcome is :too_thin) >= 50
+  expect outcomes.has(:out_of_range)
+}
