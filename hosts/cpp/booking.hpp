@@ -1,0 +1,247 @@
+// The booking library for C++17. This only converts values, frees memory and takes a lock. What
+// each field means is in booking.h, which is generated with the library.
+#pragma once
+
+#include <chrono>
+#include <cstdint>
+#include <memory>
+#include <mutex>
+#include <optional>
+#include <stdexcept>
+#include <string>
+#include <string_view>
+#include <vector>
+
+// Otherwise the handle's type is hidden, and gcc warns about each class that holds one.
+#ifndef STET_HIDES_NOTHING
+#define STET_HIDES_NOTHING
+#endif
+#include "booking.h"
+
+namespace booking {
+
+using Duration = std::chrono::microseconds;
+using Time = std::chrono::time_point<std::chrono::system_clock, Duration>;
+
+// Exact decimals. Amount{150'250'000'000} is 150.25, and Percent{25} is 0.25%.
+struct Amount { std::int64_t billionths; };
+struct Percent { std::int64_t hundredths; };
+
+enum class Rounding {
+  half_up = booking_Rounding_half_up,
+  half_even = booking_Rounding_half_even,
+  down = booking_Rounding_down,
+  up = booking_Rounding_up,
+};
+
+struct Pair { std::string name; Duration max_age; Percent max_deviation; int min_banks; };
+struct Currency { std::string code; std::int64_t per; int places; };
+
+struct Rules {
+  std::string home, via;
+  std::vector<std::string> banks;
+  std::vector<Pair> pairs;
+  std::vector<Currency> currencies;
+  Percent min_coverage;
+  Rounding rounding;
+  Duration max_skew;
+};
+
+struct Period { Time start, end; };
+struct Quote { std::string_view bank, pair; Amount bid, ask; Time stamp; };
+
+enum class Refusal {
+  unknown_bank = booking_Refusal_unknown_bank,
+  unknown_pair = booking_Refusal_unknown_pair,
+  bad_price = booking_Refusal_bad_price,
+  bid_above_ask = booking_Refusal_bid_above_ask,
+  too_late = booking_Refusal_too_late,
+  too_early = booking_Refusal_too_early,
+};
+
+enum class Outcome {
+  too_thin = booking_Outcome_too_thin,
+  out_of_range = booking_Outcome_out_of_range,
+  direct = booking_Outcome_direct,
+  cross = booking_Outcome_cross,
+};
+
+struct Rate { Amount value; std::string text; };
+struct Exclusion { std::string bank, pair; Duration stale, stray; };
+
+struct Evidence {
+  std::vector<std::string> pairs;
+  Duration covered;
+  Percent coverage;
+  std::vector<Exclusion> exclusions;
+};
+
+struct Booking {
+  std::string currency;
+  std::int64_t per;
+  Outcome outcome;
+  std::optional<Rate> rate;  // There is one if the outcome is direct or cross.
+  std::optional<Evidence> direct, cross;
+};
+
+struct Report { Period period; std::vector<Booking> bookings; };
+
+// The library stopped partway through a call, as when memory runs out. That Builder is lost.
+struct Stopped : std::runtime_error { using std::runtime_error::runtime_error; };
+
+namespace detail {
+
+// Frees one of the library's values at the end of a scope.
+template <class T> auto owner(T &value, void (*drop)(T *)) {
+  return std::unique_ptr<T, void (*)(T *)>(&value, drop);
+}
+
+// A capacity of 0 tells the library that the memory is only lent to it.
+inline booking_Text lend(const std::string &text) { return {text.data(), text.size(), 0}; }
+
+inline booking_Bytes lend_bytes(std::string_view text) {
+  return {reinterpret_cast<const std::uint8_t *>(text.empty() ? "" : text.data()), text.size()};
+}
+
+// A time outside the library's range would stop the call, and so lose the Builder.
+inline booking_Moment moment(Time time) {
+  constexpr std::int64_t limit = std::int64_t{1} << 59;
+  const std::int64_t micros = time.time_since_epoch().count();
+  if (micros < -limit || micros > limit) throw std::invalid_argument("a time is out of range");
+  return micros;
+}
+
+inline std::string from(const booking_Text &text) { return {text.data, text.size}; }
+inline Rate from(const booking_Rate &rate) { return {{rate.value}, from(rate.text)}; }
+inline std::string take(booking_Text text) { return from(*owner(text, booking_drop_Text)); }
+
+inline std::optional<Evidence> from(const booking_EvidenceOrNone &maybe) {
+  if (!maybe.is_some) return std::nullopt;
+  const booking_Evidence &raw = maybe.value;
+  Evidence evidence{{}, Duration{raw.covered}, {raw.coverage}, {}};
+  for (std::size_t i = 0; i < raw.pairs.size; i++) evidence.pairs.push_back(from(raw.pairs.data[i]));
+  for (std::size_t i = 0; i < raw.exclusions.size; i++) {
+    const booking_Exclusion &item = raw.exclusions.data[i];
+    evidence.exclusions.push_back(
+        {from(item.bank), from(item.pair), Duration{item.stale}, Duration{item.stray}});
+  }
+  return evidence;
+}
+
+inline Report from(const booking_Report &raw) {
+  Report report{{Time{Duration{raw.period.start}}, Time{Duration{raw.period.end}}}, {}};
+  for (std::size_t i = 0; i < raw.bookings.size; i++) {
+    const booking_Booking &item = raw.bookings.data[i];
+    const Outcome outcome{item.outcome.kind};
+    std::optional<Rate> rate;
+    if (outcome == Outcome::direct) rate = from(item.outcome.direct);
+    if (outcome == Outcome::cross) rate = from(item.outcome.cross);
+    report.bookings.push_back(
+        {from(item.currency), item.per, outcome, rate, from(item.direct), from(item.cross)});
+  }
+  return report;
+}
+
+}  // namespace detail
+
+// Reads a price such as "150.125" exactly, or not at all.
+inline std::optional<Amount> read_price(std::string_view text) {
+  const booking_Decimal9OrNone price = booking_read_price(detail::lend_bytes(text));
+  if (!price.is_some) return std::nullopt;
+  return Amount{price.value};
+}
+
+inline std::string message(Refusal refusal) {
+  return detail::take(booking_Refusal_message(static_cast<booking_Refusal>(refusal)));
+}
+
+// Any thread may call a Builder, so each bank's connection can have its own.
+class Builder {
+ public:
+  // Throws std::invalid_argument if the rules or the period make no sense.
+  Builder(const Rules &rules, Period first) {
+    using detail::lend;
+    std::vector<booking_Text> banks;
+    std::vector<booking_Pair> pairs;
+    std::vector<booking_Currency> currencies;
+    for (const std::string &bank : rules.banks) banks.push_back(lend(bank));
+    for (const Pair &pair : rules.pairs) {
+      pairs.push_back(
+          {lend(pair.name), pair.max_age.count(), pair.max_deviation.hundredths, pair.min_banks});
+    }
+    for (const Currency &currency : rules.currencies) {
+      currencies.push_back({lend(currency.code), currency.per, currency.places});
+    }
+
+    booking_Rules raw{};
+    raw.home = lend(rules.home);
+    raw.via = lend(rules.via);
+    raw.banks = {banks.data(), banks.size(), 0};
+    raw.pairs = {pairs.data(), pairs.size(), 0};
+    raw.currencies = {currencies.data(), currencies.size(), 0};
+    raw.min_coverage = rules.min_coverage.hundredths;
+    raw.rounding = static_cast<booking_Rounding>(rules.rounding);
+    raw.max_skew = rules.max_skew.count();
+    const booking_Period period{detail::moment(first.start), detail::moment(first.end)};
+
+    // This call stops if a name isn't UTF-8, or a duration is out of range.
+    booking_BuilderOrBadPeriodOrBadRules made;
+    if (booking_try_Builder_new(nullptr, &raw, &period, &made) != booking_RETURNED) {
+      if (booking_stopped_status() != booking_PANICKED) throw Stopped(booking_stopped());
+      throw std::invalid_argument(booking_stopped());
+    }
+    if (made.kind == booking_BuilderOrBadPeriodOrBadRules_failed) {
+      const bool is_rules = made.failed.kind == booking_BadPeriodOrBadRules_BadRules;
+      throw std::invalid_argument(detail::take(
+          is_rules ? made.failed.BadRules.message : booking_BadPeriod_message(made.failed.BadPeriod)));
+    }
+    handle_ = made.ok;
+  }
+
+  ~Builder() { if (handle_) booking_drop_Builder(&*handle_); }
+  Builder(const Builder &) = delete;
+  Builder &operator=(const Builder &) = delete;
+
+  // Takes in a quote, or says why not. `now` is the time on the feed's own clock.
+  [[nodiscard]] std::optional<Refusal> push(const Quote &quote, Time now) {
+    const booking_Quote raw{detail::lend_bytes(quote.bank), detail::lend_bytes(quote.pair),
+                            quote.bid.billionths, quote.ask.billionths,
+                            quote.stamp.time_since_epoch().count()};
+    booking_NothingOrRefusal pushed;
+    const std::lock_guard lock(mutex_);
+    check(booking_try_Builder_push(nullptr, handle(), &raw, detail::moment(now), &pushed));
+    if (pushed.kind == booking_NothingOrRefusal_ok) return std::nullopt;
+    return Refusal{pushed.failed};
+  }
+
+  // Reports on the current period, and moves on to `next`. Throws std::invalid_argument, and changes
+  // nothing, if `now` isn't yet max_skew past the end, or `next` is empty or starts too soon.
+  [[nodiscard]] Report close(Time now, Period next) {
+    const booking_Period raw{detail::moment(next.start), detail::moment(next.end)};
+    booking_ReportOrBadPeriod closed;
+    const std::lock_guard lock(mutex_);
+    check(booking_try_Builder_close(nullptr, handle(), detail::moment(now), &raw, &closed));
+    if (closed.kind == booking_ReportOrBadPeriod_failed) {
+      throw std::invalid_argument(detail::take(booking_BadPeriod_message(closed.failed)));
+    }
+    return detail::from(*detail::owner(closed.ok, booking_drop_Report));
+  }
+
+ private:
+  booking_Builder *handle() {
+    if (!handle_) throw Stopped("an earlier call stopped");
+    return &*handle_;
+  }
+
+  // A handle that a stopped call was editing can't be used again, even to free it.
+  void check(booking_TryStatus status) {
+    if (status == booking_RETURNED) return;
+    handle_.reset();
+    throw Stopped(booking_stopped());
+  }
+
+  std::mutex mutex_;
+  std::optional<booking_Builder> handle_;
+};
+
+}  // namespace booking

@@ -1,0 +1,141 @@
+// Tests what crosses between C++ and the library. The rules themselves are tested in Stet.
+#include <atomic>
+#include <cstdio>
+#include <cstdlib>
+#include <thread>
+
+#include "booking.hpp"
+
+using namespace booking;
+using namespace std::chrono_literals;
+
+#define EXPECT(condition) expect(condition, #condition, __LINE__)
+
+static void expect(bool is_true, const char *condition, int line) {
+  if (is_true) return;
+  std::printf("tests.cpp:%d: failed: %s\n", line, condition);
+  std::exit(1);
+}
+
+// Returns the message of the std::invalid_argument that `call` throws.
+template <class Call> static std::string complaint(Call call) {
+  try {
+    call();
+  } catch (const std::invalid_argument &error) {
+    return error.what();
+  }
+  return "";
+}
+
+static const Time start{1'800'000'000s};
+static const Period first_minute{start, start + 60s}, second_minute{start + 60s, start + 120s};
+
+static Rules sample_rules() {
+  Rules rules{"JPY", "USD", {"Aoba", "Botan", "千鳥"}, {}, {}, Percent{80'00}, Rounding::half_up, 2s};
+  for (const char *name : {"USD/JPY", "EUR/JPY", "EUR/USD", "GBP/JPY", "JPY/VND"}) {
+    rules.pairs.push_back({name, 60s, Percent{1'00}, 2});
+  }
+  rules.currencies = {{"USD", 100, 0}, {"EUR", 1, 3}, {"GBP", 1, 2}, {"VND", 1, 1}};
+  return rules;
+}
+
+static Quote quote(std::string_view bank, std::string_view pair, std::string_view price, Time stamp) {
+  return {bank, pair, read_price(price).value(), read_price(price).value(), stamp};
+}
+
+static void test_every_outcome_arrives_with_its_evidence() {
+  Builder builder(sample_rules(), first_minute);
+  for (const char *bank : {"Aoba", "Botan"}) {
+    EXPECT(!builder.push(quote(bank, "USD/JPY", "150.25", start), start));
+    EXPECT(!builder.push(quote(bank, "JPY/VND", "170", start), start));
+    EXPECT(!builder.push(quote(bank, "EUR/USD", "1.1", start + 1s), start));
+  }
+  EXPECT(!builder.push(quote("千鳥", "USD/JPY", "15.025", start + 45s), start + 45s));
+
+  const Report report = builder.close(start + 62s, second_minute);
+  EXPECT(report.period.start == start && report.period.end == start + 60s);
+  EXPECT(report.bookings.size() == 4);
+
+  const Booking &dollar = report.bookings[0], &euro = report.bookings[1];
+  EXPECT(dollar.currency == "USD" && dollar.per == 100 && dollar.outcome == Outcome::direct);
+  EXPECT(dollar.rate->text == "15025" && !dollar.cross && dollar.direct->exclusions.size() == 1);
+  const Exclusion &excluded = dollar.direct->exclusions[0];
+  EXPECT(excluded.bank == "千鳥" && excluded.pair == "USD/JPY");
+  EXPECT(excluded.stale == 45s && excluded.stray == 15s);
+
+  EXPECT(euro.outcome == Outcome::cross && euro.rate->value.billionths == 165'275'000'000);
+  EXPECT(euro.cross->pairs == (std::vector<std::string>{"EUR/USD", "USD/JPY"}));
+  EXPECT(euro.cross->covered == 59s && euro.cross->coverage.hundredths == 98'33);
+  EXPECT(euro.direct->covered == 0s);
+
+  EXPECT(report.bookings[2].outcome == Outcome::too_thin && !report.bookings[2].rate);
+  EXPECT(report.bookings[3].outcome == Outcome::out_of_range && !report.bookings[3].rate);
+}
+
+static void test_garbage_from_a_bank_is_refused() {
+  Builder builder(sample_rules(), first_minute);
+  const Amount one{1}, two{2}, lowest{INT64_MIN}, highest{INT64_MAX};
+  EXPECT(builder.push({"\xff\xfe", "USD/JPY", one, one, start}, start) == Refusal::unknown_bank);
+  EXPECT(builder.push({"Aoba", {}, one, one, start}, start) == Refusal::unknown_pair);
+  EXPECT(builder.push({"Aoba", "USD/JPY", lowest, highest, start}, start) == Refusal::bad_price);
+  EXPECT(builder.push({"Aoba", "USD/JPY", two, one, start}, start) == Refusal::bid_above_ask);
+  EXPECT(builder.push({"Aoba", "USD/JPY", one, one, Time::min()}, start) == Refusal::too_late);
+  EXPECT(builder.push({"Aoba", "USD/JPY", one, one, Time::max()}, start) == Refusal::too_early);
+  EXPECT(message(Refusal::bid_above_ask) == "the bid is above the ask");
+  EXPECT(!read_price("NaN") && !read_price("\xff") && !read_price({}));
+}
+
+static void test_a_callers_mistake_throws() {
+  Rules rules = sample_rules();
+  EXPECT(complaint([&] { Builder(rules, {start, start}); }) == "a period has to end after it starts");
+  rules.banks.push_back("Aoba");
+  EXPECT(complaint([&] { Builder(rules, first_minute); }) == "the bank Aoba is listed twice");
+  rules.banks.back() = "\x90\xe7\x92\xb9";  // Shift JIS
+  EXPECT(complaint([&] { Builder(rules, first_minute); }) != "");
+  EXPECT(complaint([&] { Builder(Rules{}, first_minute); }) != "");
+
+  Builder builder(sample_rules(), first_minute);
+  const auto close_at = [&](Time now) { (void)builder.close(now, second_minute); };
+  EXPECT(complaint([&] { close_at(start + 61s); }) == "quotes for this period may still arrive");
+  EXPECT(complaint([&] { close_at(Time::max()); }) == "a time is out of range");
+  EXPECT(complaint([&] { close_at(start + 62s); }) == "");
+}
+
+// In each second, every bank pushes a thousand quotes from its own thread. The first minute is
+// closed while they do.
+static void test_banks_push_from_their_own_threads() {
+  const Rules rules = sample_rules();
+  Builder builder(rules, first_minute);
+  std::atomic<int> refused = 0;
+  std::vector<Report> reports;
+  for (int second = 0; second < 120; second++) {
+    const Time now = start + second * 1s;
+    std::vector<std::thread> threads;
+    for (const std::string &bank : rules.banks) {
+      threads.emplace_back([&] {
+        for (int ms = 0; ms < 1000; ms++) {
+          const Amount price{150'000'000'000 + (second * 1000LL + ms) * 20'000};
+          if (builder.push({bank, "USD/JPY", price, price, now + ms * 1ms}, now)) refused++;
+        }
+      });
+    }
+    if (second == 62) reports.push_back(builder.close(now, second_minute));
+    for (std::thread &thread : threads) thread.join();
+  }
+  reports.push_back(builder.close(start + 122s, {start + 120s, start + 180s}));
+
+  // The price climbs evenly by 1.2 a minute, so the averages are 150.59999 and 151.79999.
+  EXPECT(refused == 0);
+  EXPECT(reports[0].bookings[0].rate->text == "15060" && reports[1].bookings[0].rate->text == "15180");
+  for (const Report &report : reports) {
+    EXPECT(report.bookings[0].direct->covered == 60s && report.bookings[0].direct->exclusions.empty());
+  }
+}
+
+int main() {
+  test_every_outcome_arrives_with_its_evidence();
+  test_garbage_from_a_bank_is_refused();
+  test_a_callers_mistake_throws();
+  test_banks_push_from_their_own_threads();
+  std::puts("The C++ tests passed.");
+}
