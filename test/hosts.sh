@@ -13,3 +13,13 @@ build() {
 
 build tests
 dist/tests
+
+build feed
+dist/feed 1799283300 60 < hosts/cpp/sample.log > dist/sample.out 2> dist/sample.err
+diff hosts/cpp/sample.out dist/sample.out
+echo "line 11: the stamp is too far ahead of the feed's clock" | diff - dist/sample.err
+
+# A line that can't be read is skipped, and each period up to the last quote gets a report.
+printf 'nonsense\n130000 130000 Aoba USD/JPY 150 150\n' | dist/feed 0 60 > dist/quiet.out 2> dist/quiet.err
+echo "line 1: that isn't a quote" | diff - dist/quiet.err
+test "$(grep -c '^1 USD has no rate' dist/quiet.out)" = 3
