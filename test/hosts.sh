@@ -23,3 +23,6 @@ echo "line 11: the stamp is too far ahead of the feed's clock" | diff - dist/sam
 printf 'nonsense\n130000 130000 Aoba USD/JPY 150 150\n' | dist/feed 0 60 > dist/quiet.out 2> dist/quiet.err
 echo "line 1: that isn't a quote" | diff - dist/quiet.err
 test "$(grep -c '^1 USD has no rate' dist/quiet.out)" = 3
+
+build load
+dist/load
