@@ -54,15 +54,12 @@ pub type Builder {
   settled: Instant = -(1 << 59),
 } where min_coverage > 0 and period.start < period.end and settled <= period.end.micros()
   claim all_differ(@rules.banks)
+  claim @min_coverage == @rules.min_coverage and @max_skew == @rules.max_skew.micros()
+  claim every method { @rules == old @rules and @settled >= old @settled }
 
 // Makes a builder for its first period. Quotes may be pushed before that starts.
 export fn Builder.new(rules: Rules, period: Period) -> Builder fails BadRules | BadPeriod {
-  claim if succeeds {
-    result.rules == rules
-      and result.period == period
-      and result.min_coverage == rules.min_coverage
-      and result.max_skew == rules.max_skew.micros()
-  }
+  claim if succeeds { result.rules == rules and result.period == period }
 
   rules.check_names()
   if period.start >= period.end { fail BadPeriod.empty }

@@ -14,6 +14,12 @@ pub data Leg { pair: Size, factor: Factor, left_out: List<LeftOut> }
 
 // Returns the leg that prices `from` in `to`, if the banks quote that pair either way round.
 pub fn Leg.find(rules: Rules, from: Str, to: Str) -> Leg? {
+  claim if result is some(leg) {
+    leg.pair < rules.pairs.size
+      and rules.pairs[leg.pair].name
+        == if leg.factor.is_inverted { "{to}/{from}" } else { "{from}/{to}" }
+  }
+
   pair =
     try rules.pairs.find_where(pair => pair.name == "{from}/{to}" or pair.name == "{to}/{from}")
   is_inverted = rules.pairs[pair].name != "{from}/{to}"
@@ -61,6 +67,18 @@ pub fn Route.cross(rules: Rules, currency: Str) -> Route? {
 // Adds a stretch of time. `surveys` has an item for each of the rules' pairs.
 pub fn Route.record(edit self, surveys: [Survey], from: Instant, to: Instant) {
   proved require every survey in surveys { fills(survey.spans, from, to) }
+
+  claim @legs.size == old @legs.size
+  claim every i, leg in @legs {
+    before = (old @legs)[i]
+    own = surveys[before.pair].spans
+    other = surveys[(old @legs)[@legs.size - 1 - i].pair].spans
+    leg.pair == before.pair
+      and leg.factor.is_inverted == before.factor.is_inverted
+      and leg.factor.average.time == before.factor.average.time + shared_time(own, other, from, to)
+      and leg.factor.average.total
+        == before.factor.average.total + shared_total(own, other, from, to)
+  }
 
   first = surveys[@legs[0].pair]
   last = surveys[@legs[@legs.size - 1].pair]

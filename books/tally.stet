@@ -76,6 +76,7 @@ fn is_enough(evidence: Evidence?, min_coverage: Share) -> Bool {
 }
 
 fn Tally.rate_by(self, route: Route) -> Rate? {
+  // allow(slow-guard): a route has at most two factors.
   value = try rate_of(route.factors(), @format)
   Rate { value, text: rate_text(value, @format) }
 }

@@ -24,6 +24,7 @@ pub fn weigh(spans: [Span], partner: [Span], from: Instant, to: Instant) -> Aver
 
   var average = Average {}, now = from, i = 0, j = 0
   while now < to {
+    decreases to - now
     invariant from <= now <= to and 0 <= i and 0 <= j
     invariant now == to or (i < spans.size and spans[i].from <= now < spans[i].to)
     invariant now == to or (j < partner.size and partner[j].from <= now < partner[j].to)
@@ -89,4 +90,37 @@ pub proof fn only_prices_matter(a: [Span], b: [Span], from: Instant, to: Instant
   require every now in from..to { price_at(a, now) == price_at(b, now) }
 
   claim weigh(a, a, from, to) == weigh(b, b, from, to)
+}
+
+// An average is never outside the range of the prices that went into it.
+pub proof fn stays_within_prices(
+  spans: [Span],
+  partner: [Span],
+  from: Instant,
+  to: Instant,
+  low: Int,
+  high: Int,
+) {
+  require fills(spans, from, to), fills(partner, from, to)
+  require every span in spans {
+    if span.price is some(price) { low <= price <= high }
+  }
+
+  spec average = weigh(spans, partner, from, to)
+  claim low * average.time <= average.total <= high * average.time
+
+  totals_within(spans, partner, from, to, low, high)
+}
+
+proof fn totals_within(spans: [Span], partner: [Span], from: Int, to: Int, low: Int, high: Int) {
+  require every span in spans {
+    if span.price is some(price) { low <= price <= high }
+  }
+
+  decreases to - from
+
+  spec time = shared_time(spans, partner, from, to)
+  claim low * time <= shared_total(spans, partner, from, to) <= high * time
+
+  if from < to { totals_within(spans, partner, from, to - 1, low, high) }
 }

@@ -63,6 +63,8 @@ pub fn History.forget_before(edit self, now: Instant) {
     if later >= now { @mid_at(later) == (old self).mid_at(later) }
   }
 
+  claim every i, tick in @ticks { i == 0 or tick.at > now }
+
   count = @count_through(now)
   if count > 1 { @ticks.remove_range(0, count - 1) }
 }

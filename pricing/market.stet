@@ -31,6 +31,10 @@ pub fn Market.add(edit self, bank: Size, tick: Tick) {
 // Each bank has one say, however often it has quoted.
 pub fn Market.verdict_at(self, now: Instant) -> Verdict {
   claim result.standings.size == @banks.size
+  claim every bank, history in @banks {
+    (result.standings[bank] is :stale)
+      == not history.ticks.any(tick => tick.at <= now < tick.at + history.max_age)
+  }
 
   judge(@banks.map(history => history.mid_at(now)), @quorum)
 }
@@ -99,6 +103,10 @@ pub fn Market.forget_before(edit self, now: Instant) {
   claim @banks.size == old @banks.size
   claim every later: Instant {
     if later >= now { @verdict_at(later) == (old self).verdict_at(later) }
+  }
+
+  claim every history in @banks {
+    every i, tick in history.ticks { i == 0 or tick.at > now }
   }
 
   for edit history in @banks { history.forget_before(now) }
