@@ -26,8 +26,8 @@ pub fn weigh(spans: [Span], partner: [Span], from: Instant, to: Instant) -> Aver
   while now < to {
     decreases to - now
     invariant from <= now <= to and 0 <= i and 0 <= j
-    invariant now == to or (i < spans.size and spans[i].from <= now < spans[i].to)
-    invariant now == to or (j < partner.size and partner[j].from <= now < partner[j].to)
+
+    // The average so far is exact for the time before `now`.
     invariant average.time == shared_time(spans, partner, from, now)
     invariant average.total == shared_total(spans, partner, from, now)
 

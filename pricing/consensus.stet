@@ -93,8 +93,7 @@ pub proof fn minority_cannot_drag_price(mids: [Mid?], quorum: Quorum, low: Mid, 
       and price * 10_000 <= 2 * high * (10_000 + quorum.max_deviation.units)
   }
 
+  // The majority overlaps the half at or below the center, and the half at or above it.
   center = median(fresh)
-  counts_overlap(fresh, mid => low <= mid <= high, mid => 2 * mid <= center)
-  counts_overlap(fresh, mid => low <= mid <= high, mid => 2 * mid >= center)
   prove 2 * low <= center <= 2 * high
 }

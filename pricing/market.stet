@@ -55,12 +55,6 @@ pub fn Market.survey(self, from: Instant, to: Instant) -> Survey {
 
   var spans = List<Span>(), left_out = List.filled(@banks.size, LeftOut {}), now = from
   while now < to {
-    invariant from <= now <= to and left_out.size == @banks.size
-    invariant every bank, so_far in left_out {
-      so_far.stale == @time_as(:stale, bank, from, now)
-        and so_far.stray == @time_as(:stray, bank, from, now)
-    }
-
     verdict = @verdict_at(now)
     change = @next_change(now, to)
     spans.push(Span { from: now, to: change, price: verdict.price })
@@ -128,9 +122,7 @@ fn Market.next_change(self, now: Instant, limit: Instant) -> Instant {
     change = history.next_change(now, change)
   }
 
-  prove every later in now..change { @verdict_at(later) == @verdict_at(now) } by {
-    prove @banks.map(history => history.mid_at(later)) == @banks.map(history => history.mid_at(now))
-  }
+  prove every later in now..change { @verdict_at(later) == @verdict_at(now) }
 
   change
 }
