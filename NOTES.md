@@ -16,3 +16,16 @@ SPEC.md is a brief, so these were decided here. The accountants should confirm t
 5. A rate is exact until it's rounded, and it's rounded once.
 6. A period with too little fresh coverage has no rate, and the dollar is used only when direct quotes are too thin.
 7. A bad quote is refused and changes nothing, and it can't bring the feed program down.
+
+## Other rules
+- A period includes its start and not its end. The next may start later, but may not overlap it. For daily and monthly rates, use two builders.
+- A quote from before a period counts in it while it's fresh. A rate is never carried over.
+- A quote counts from its stamp, and not from when it arrived. Of two from one bank with the same pair and stamp, the last to arrive counts.
+- If the feed's clock goes back, a quote for time that has already been added up is refused as too late.
+- A refused quote leaves the bank's earlier quote standing. A bid above the ask is refused, but any spread is taken.
+- Names match byte for byte, and a pair is taken only the way round that the rules list it.
+- A quote that's exactly `max_deviation` away isn't a stray, and exactly `min_coverage` is enough. Reported coverage is rounded down.
+- If the banks split evenly into two distant camps, all of them are strays.
+- A bank that has never quoted a pair is reported as stale. Exclusions cover the whole period, on both routes, whichever was used.
+- A rate that rounds to zero or to more than a billion is reported as `out_of_range`, and the other route isn't tried.
+- Rules are refused if they list the home currency among those to book, or a currency that no pairs lead home from.
