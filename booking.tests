@@ -148,3 +148,23 @@ test "a price is read exactly or not at all" {
     and read_price("") is none
     and read_price([0xff]) is none
 }
+
+test "the highest price can stand for the longest period, through a cross" {
+  dawn = Moment.checked_from_micros(-(1 << 59)) else panic("that's the first Moment")
+  dusk = Moment.checked_from_micros(1 << 59) else panic("that's the last Moment")
+  var rules = Rules { ..tokyo_rules(), max_skew: 0s }
+  for edit pair in rules.pairs { pair.max_age = dusk - dawn }
+  var builder = Builder.new(rules, Period { start: dawn, end: dusk - 1us })
+  for bank in rules.banks {
+    for pair in ["USD/JPY", "USD/THB"] {
+      builder.push(
+        Quote { ..quote_of(bank, pair, max_amount, 0), stamp_micros: dawn.micros() },
+        dawn,
+      )
+    }
+  }
+
+  report = builder.close(dusk, Period { start: dusk - 1us, end: dusk })
+  expect report.bookings[0].outcome == direct("1000000000.00")
+  expect report.bookings[2].outcome == :cross(rate("1.0000"))
+}

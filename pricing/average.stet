@@ -21,6 +21,7 @@ pub fn weigh(spans: [Span], partner: [Span], from: Instant, to: Instant) -> Aver
 
   claim result.time == shared_time(spans, partner, from, to)
   claim result.total == shared_total(spans, partner, from, to)
+  claim terminates
 
   var average = Average {}, now = from, i = 0, j = 0
   while now < to {
