@@ -59,6 +59,27 @@ test "a mid keeps the half that's beyond the ninth place" {
   expect builder.finish().bookings[0].outcome == direct("15000.000000025")
 }
 
+test "stamps and ages count to the microsecond" {
+  var rules = tokyo_rules()
+  rules.pairs[0].max_age = 50s + 999us
+  var builder = Builder.new(rules, seconds(0, 60))
+  for (bank, delay) in [("Aoba", 1), ("Botan", 8)] {
+    quote = Quote { ..quote_of(bank, "USD/JPY", 150, 0), stamp_micros: at(0).micros() + delay }
+    builder.push(quote, at(0))
+  }
+
+  // There's a price from Botan's stamp until Aoba's quote goes stale.
+  expect builder.finish().bookings[0].direct?.covered == 50s + 992us
+}
+
+test "a pair that needs five banks has no price until the fifth has quoted" {
+  var rules = Rules { ..tokyo_rules(), banks: ["Aoba", "Botan", "Chidori", "Daiko", "Ebisu"] }
+  rules.pairs[0].min_banks = 5
+  var builder = Builder.new(rules, seconds(0, 60))
+  for second, bank in rules.banks { builder.quote(bank, "USD/JPY", 150, second) }
+  expect builder.finish().bookings[0].direct?.covered == 56s
+}
+
 test "a bank gains nothing by quoting more often" {
   var builder = first_minute()
   builder.all_quote("USD/JPY", 150, 0)

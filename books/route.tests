@@ -13,6 +13,13 @@ test "routes use each pair the way round that it's quoted" {
   expect Route.direct(rules, "THB") is none and Route.cross(rules, "USD") is none
 }
 
+test "routes lead to the rules' own home, through their own third currency" {
+  rules = Rules { ..tokyo_rules(), home: "USD", via: "JPY" }
+  expect shape(Route.direct(rules, "EUR")) == [(2, false)]
+  expect shape(Route.cross(rules, "EUR")) == [(1, false), (0, true)]
+  expect Route.cross(rules, "THB") is none
+}
+
 test "a cross adds up its shared time and both legs' exclusions, until it's cleared" {
   var route = Route.cross(tokyo_rules(), "THB") else panic("the baht has a cross")
   var surveys = surveys_of([(150, 90), (1, 0), (1, 0), (36, 40), (1, 0)])

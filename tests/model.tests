@@ -10,8 +10,9 @@ import /books/rules { Currency, Pair, Rules }
 import /pricing/rate { Rounding }
 import /pricing/units { Amount, Percent }
 
-// Everything happens on a beat, so nothing changes between two of them.
-const beat = 250ms
+// In a run, everything happens on a beat, so nothing changes between two of them. The long beats
+// make the builder settle partway through a period, and the odd ones need every microsecond.
+const beat_lengths = [250ms, 250_001us, 333_337us, 1us, 7us]
 
 // The bottom is always positive.
 data Fraction { top: big.Integer, bottom: big.Integer }
@@ -96,7 +97,7 @@ fn snapshot(rules: Rules, log: [Logged], pair: Pair, now: Moment) -> Snapshot {
 data Attempt { evidence: Evidence, rate: Fraction? }
 
 // Tries the route through the currencies in `path`. Returns none if one of its pairs isn't quoted.
-fn attempt(rules: Rules, log: [Logged], period: Period, path: [Text]) -> Attempt? {
+fn attempt(rules: Rules, log: [Logged], period: Period, beat: Duration, path: [Text]) -> Attempt? {
   beats = (period.end - period.start) / beat
   var pairs = List<Pair>()
   for i in 1..path.size {
@@ -144,18 +145,24 @@ fn attempt(rules: Rules, log: [Logged], period: Period, path: [Text]) -> Attempt
   }
 }
 
+fn written(digits: Int, places: Int) -> Text {
+  if places == 0 { return "{digits}" }
+  "{digits / 10.pow(places)}.{(digits % 10.pow(places)).zero_pad(places)}"
+}
+
 fn expect_as_modeled(
   booking: Booking,
   rules: Rules,
   log: [Logged],
   period: Period,
+  beat: Duration,
   currency: Currency,
 ) {
-  direct = attempt(rules, log, period, [currency.code, rules.home])
+  direct = attempt(rules, log, period, beat, [currency.code, rules.home])
   cross = if currency.code == rules.via {
     none
   } else {
-    attempt(rules, log, period, [currency.code, rules.via, rules.home])
+    attempt(rules, log, period, beat, [currency.code, rules.via, rules.home])
   }
 
   expect booking.currency == currency.code and booking.per == currency.per
@@ -169,6 +176,7 @@ fn expect_as_modeled(
     } else {
       expect booking.outcome is :direct(booked) | :cross(booked)
         and booked.value.units == digits * 10.pow(9 - currency.places)
+        and booked.text == written(digits, currency.places)
 
       expect (booking.outcome is :direct(_)) == (direct?.rate is not none)
     }
@@ -185,31 +193,45 @@ const usual_prices: List<(Text, Amount)> = [
   ("USD/KRW", 1370),
 ]
 
-fn random_rules(edit rng: random.Rng) -> Rules {
-  bank_count = rng.between(1, 5)
+// Each is a home currency, and one to go through.
+const houses: List<(Text, Text)> = [
+  ("JPY", "USD"),
+  ("JPY", "EUR"),
+  ("USD", "JPY"),
+  ("EUR", "JPY"),
+  ("KRW", "USD"),
+]
+
+fn random_rules(edit rng: random.Rng, beat: Duration) -> Rules {
+  bank_count = rng.between(1, 7)
+  (home, via) = houses[rng.below(houses.size)]
   Rules {
-    home: "JPY",
-    via: "USD",
+    home,
+    via,
     banks: List.filled_by(bank_count, n => "bank {n}"),
     pairs: usual_prices.map(((name, _)) => Pair {
       name,
       max_age: beat * rng.between(1, 16),
       max_deviation: Percent.units(10 * rng.below(8)),
-      min_banks: rng.between(1, min(bank_count, 3)),
+      min_banks: rng.between(1, if rng.chance(0.7) { min(bank_count, 3) } else { bank_count }),
     }),
-    currencies: ["USD", "EUR", "KRW"].map(code => Currency {
+    currencies: ["USD", "EUR", "KRW", "JPY"].filter(code => code != home).map(code => Currency {
       code: Text(code),
       per: if rng.chance(0.5) { 1 } else { 100 },
       places: rng.below(10),
     }),
-    min_coverage: Percent(10 * rng.between(1, 10)),
+    min_coverage: if rng.chance(0.5) {
+      Percent(10 * rng.between(1, 10))
+    } else {
+      Percent.units(rng.between(1, 10_000))
+    },
     rounding: Rounding.all[rng.below(4)],
     max_skew: beat * rng.below(6),
   }
 }
 
 // Prices are mostly on a coarse grid, so that there are ties. Some stamps are too far from `now`.
-fn random_quote(edit rng: random.Rng, rules: Rules, now: Moment) -> Logged {
+fn random_quote(edit rng: random.Rng, rules: Rules, now: Moment, beat: Duration) -> Logged {
   (pair, usual) = usual_prices[rng.below(usual_prices.size)]
   bid = Amount.units(
     usual.units / 1000 * if rng.chance(0.1) { 1100 } else { rng.between(997, 1003) }
@@ -220,7 +242,7 @@ fn random_quote(edit rng: random.Rng, rules: Rules, now: Moment) -> Logged {
   Logged { bank: rules.banks[rng.below(rules.banks.size)], pair, bid, ask: bid + spread, stamp }
 }
 
-fn random_period(edit rng: random.Rng, after: Moment) -> Period {
+fn random_period(edit rng: random.Rng, after: Moment, beat: Duration) -> Period {
   start = after + beat * if rng.chance(0.5) { 0 } else { rng.below(12) }
   Period { start, end: start + beat * rng.between(1, 24) }
 }
@@ -228,14 +250,15 @@ fn random_period(edit rng: random.Rng, after: Moment) -> Period {
 // Runs three periods, and returns their outcomes.
 fn run_against_model(seed: Int) -> List<Outcome> {
   var rng = random.new(seed)
-  rules = random_rules(edit rng)
-  var now = Moment.from_seconds(-5), period = random_period(edit rng, now)
+  beat = beat_lengths[rng.below(beat_lengths.size)]
+  rules = random_rules(edit rng, beat)
+  var now = Moment.epoch() - beat * 20, period = random_period(edit rng, now, beat)
   var builder = Builder.new(rules, period), log = List<Logged>(), outcomes = List<Outcome>()
   for _ in 0..3 {
     closing_time = period.end + rules.max_skew + beat * rng.below(6)
     while now < closing_time {
       for _ in 0..rng.below(3 * rules.banks.size) {
-        quote = random_quote(edit rng, rules, now)
+        quote = random_quote(edit rng, rules, now, beat)
         is_taken = push(edit builder, quote, now)
         expect is_taken == ((quote.stamp - now).abs() <= rules.max_skew)
         if is_taken { log.push(quote) }
@@ -244,11 +267,11 @@ fn run_against_model(seed: Int) -> List<Outcome> {
       now += beat
     }
 
-    next = random_period(edit rng, period.end)
+    next = random_period(edit rng, period.end, beat)
     report = builder.close(now, next)
     expect report.period == period and report.bookings.size == rules.currencies.size
     for i, booking in report.bookings {
-      expect_as_modeled(booking, rules, log, period, rules.currencies[i])
+      expect_as_modeled(booking, rules, log, period, beat, rules.currencies[i])
       outcomes.push(booking.outcome)
     }
 
