@@ -1,4 +1,5 @@
-// Tests what crosses between C++ and the library. The rules themselves are tested in Stet.
+// Tests what crosses between C++ and the library. The rules themselves are tested in Stet. Each
+// limit is tried from both sides, so that the header can't pass one that's even a unit off.
 #include <atomic>
 #include <cstdio>
 #include <cstdlib>
@@ -72,6 +73,109 @@ static void test_every_outcome_arrives_with_its_evidence() {
   EXPECT(report.bookings[3].outcome == Outcome::out_of_range && !report.bookings[3].rate);
 }
 
+// Books the first minute, when the first `bank_count` banks give one quote each at its start.
+static Booking book(const Rules &rules, std::string_view price, std::size_t bank_count = 2) {
+  Builder builder(rules, first_minute);
+  for (std::size_t i = 0; i < bank_count; i++) {
+    EXPECT(!builder.push(quote(rules.banks[i], "USD/JPY", price, start), start));
+  }
+  return builder.close(start + 62s, second_minute).bookings.at(0);
+}
+
+static void test_each_rounding_arrives() {
+  const auto rates = [](Rounding rounding) {
+    Rules rules = sample_rules();
+    rules.currencies = {{"USD", 1, 2}};
+    rules.rounding = rounding;
+    std::string texts;
+    for (const char *price : {"150.121", "150.125", "150.129"}) texts += book(rules, price).rate.value().text + " ";
+    return texts;
+  };
+  EXPECT(rates(Rounding::half_up) == "150.12 150.13 150.13 ");
+  EXPECT(rates(Rounding::half_even) == "150.12 150.12 150.13 ");
+  EXPECT(rates(Rounding::down) == "150.12 150.12 150.12 ");
+  EXPECT(rates(Rounding::up) == "150.13 150.13 150.13 ");
+}
+
+static void test_min_coverage_and_max_age_arrive() {
+  for (const std::int64_t hundredths : {1, 33'33, 80'01, 100'00}) {
+    Rules rules = sample_rules();
+    rules.min_coverage = Percent{hundredths};
+    const Duration enough = hundredths * 6ms;  // A hundredth of a percent of a minute is 6 ms.
+    rules.pairs[0].max_age = enough;
+    EXPECT(book(rules, "150").outcome == Outcome::direct);
+    rules.pairs[0].max_age = enough - 1us;
+    const Booking thin = book(rules, "150");
+    EXPECT(thin.outcome == Outcome::too_thin && thin.direct->covered == enough - 1us);
+    EXPECT(thin.direct->coverage.hundredths == hundredths - 1);
+  }
+}
+
+static void test_min_banks_arrives() {
+  Rules rules = sample_rules();
+  rules.banks = {"A", "B", "C", "D", "E", "F", "G"};
+  for (const int min_banks : {1, 4, 7}) {
+    rules.pairs[0].min_banks = min_banks;
+    EXPECT(book(rules, "150", min_banks).outcome == Outcome::direct);
+    EXPECT(book(rules, "150", min_banks - 1).outcome == Outcome::too_thin);
+  }
+}
+
+static void test_each_pairs_max_deviation_arrives() {
+  Rules rules = sample_rules();
+  rules.pairs[0].max_deviation = Percent{37};
+  rules.pairs[1].max_deviation = Percent{12'01};
+  Builder builder(rules, first_minute);
+  for (const auto &[pair, at_limit] : {std::pair{"USD/JPY", "100.37"}, {"EUR/JPY", "112.01"}}) {
+    for (const char *bank : {"Aoba", "Botan"}) EXPECT(!builder.push(quote(bank, pair, "100", start), start));
+    Quote third = quote("千鳥", pair, at_limit, start);
+    EXPECT(!builder.push(third, start));
+    third.ask.billionths++;
+    third.stamp += 7us;
+    EXPECT(!builder.push(third, start));
+  }
+
+  const Report report = builder.close(start + 62s, second_minute);
+  for (const int i : {0, 1}) EXPECT(report.bookings[i].direct->exclusions.at(0).stray == 60s - 7us);
+}
+
+static void test_max_skew_and_the_clock_arrive() {
+  Rules rules = sample_rules();
+  const Duration skew = rules.max_skew = 3'000'007us;
+  const Period first{start + 3us, start + 60s + 5us}, next{start + 61s + 9us, start + 120s + 1us};
+  Builder builder(rules, first);
+  const Time now = start + 11us;
+  const auto push_at = [&](Time stamp) { return builder.push(quote("Aoba", "USD/JPY", "150", stamp), now); };
+  EXPECT(!push_at(now + skew) && push_at(now + skew + 1us) == Refusal::too_early);
+  EXPECT(!push_at(now - skew) && push_at(now - skew - 1us) == Refusal::too_late);
+
+  EXPECT(complaint([&] { (void)builder.close(first.end + skew - 1us, next); }) != "");
+  const Report report = builder.close(first.end + skew, next);
+  EXPECT(report.period.start == first.start && report.period.end == first.end);
+  EXPECT(report.bookings[0].direct->exclusions.at(1).stale == first.end - first.start);
+  const Period second = builder.close(next.end + skew, {next.end, next.end + 1s}).period;
+  EXPECT(second.start == next.start && second.end == next.end);
+}
+
+// A house that keeps its books in euros, and goes through the yen, to the last place of a mid.
+static void test_currencies_and_prices_arrive() {
+  Rules rules = sample_rules();
+  rules.home = "EUR";
+  rules.via = "JPY";
+  rules.currencies = {{"VND", 10'000'000'000, 9}};
+  Builder builder(rules, first_minute);
+  for (const char *bank : {"Aoba", "Botan"}) {
+    EXPECT(!builder.push(quote(bank, "JPY/VND", "170", start), start));
+    EXPECT(!builder.push({bank, "EUR/JPY", Amount{159'000'000'001}, Amount{161'000'000'002}, start}, start));
+  }
+
+  // That's 10,000,000,000 / 170 / 160.0000000015.
+  const Booking dong = builder.close(start + 62s, second_minute).bookings.at(0);
+  EXPECT(dong.per == 10'000'000'000 && dong.outcome == Outcome::cross && !dong.direct);
+  EXPECT(dong.cross->pairs == (std::vector<std::string>{"JPY/VND", "EUR/JPY"}));
+  EXPECT(dong.rate->text == "367647.058820083" && dong.rate->value.billionths == 367'647'058'820'083);
+}
+
 static void test_garbage_from_a_bank_is_refused() {
   Builder builder(sample_rules(), first_minute);
   const Amount one{1}, two{2}, lowest{INT64_MIN}, highest{INT64_MAX};
@@ -134,6 +238,12 @@ static void test_banks_push_from_their_own_threads() {
 
 int main() {
   test_every_outcome_arrives_with_its_evidence();
+  test_each_rounding_arrives();
+  test_min_coverage_and_max_age_arrive();
+  test_min_banks_arrives();
+  test_each_pairs_max_deviation_arrives();
+  test_max_skew_and_the_clock_arrive();
+  test_currencies_and_prices_arrive();
   test_garbage_from_a_bank_is_refused();
   test_a_callers_mistake_throws();
   test_banks_push_from_their_own_threads();
