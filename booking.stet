@@ -53,8 +53,10 @@ pub type Builder {
   // All time before this is settled.
   settled: Instant = -(1 << 59),
 } where min_coverage > 0 and period.start < period.end and settled <= period.end.micros()
-  claim all_differ(@rules.banks)
+  claim all_differ(@rules.banks) and all_differ(@rules.pairs.map(pair => pair.name))
   claim @min_coverage == @rules.min_coverage and @max_skew == @rules.max_skew.micros()
+  claim @markets.size == @rules.pairs.size
+    and every pair, market in @markets { @rules.has_limits(market, @rules.pairs[pair]) }
   claim every method { @rules == old @rules and @settled >= old @settled }
 
 // Makes a builder for its first period. Quotes may be pushed before that starts.

@@ -43,7 +43,9 @@ fn reject(take message: Text) -> never fails BadRules { fail BadRules { message 
 
 // A bank that was listed twice would count twice, and a pair would have two prices.
 pub fn Rules.check_names(self) fails BadRules {
-  claim if succeeds { all_differ(@banks) }
+  claim if succeeds {
+    all_differ(@banks) and all_differ(@pairs.map(pair => pair.name))
+  }
 
   if find_repeat(@banks) is some(bank) { reject("the bank {bank} is listed twice") }
   if find_repeat(@currencies.map(currency => currency.code)) is some(code) {
@@ -51,7 +53,9 @@ pub fn Rules.check_names(self) fails BadRules {
   }
 
   var both_ways = List<Text>()
-  for pair in @pairs {
+  for i, pair in @pairs {
+    invariant both_ways.size == 2 * i and every j in 0..i { both_ways[2 * j] == @pairs[j].name }
+
     [base, quote] = pair.name.split('/').list() else reject_name(pair)
     if base.is_empty() or quote.is_empty() or base == quote { reject_name(pair) }
     both_ways.push(pair.name)
@@ -82,6 +86,7 @@ fn find_repeat(names: [Text]) -> Text? {
 }
 
 pub fn Rules.checked_coverage(self) -> Share fails BadRules {
+  claim succeeds == (0 < @min_coverage <= 100)
   claim if succeeds { result == @min_coverage and result > 0 }
 
   if not 0 < @min_coverage <= 100 { reject("min_coverage has to be above 0 and at most 100") }
@@ -89,11 +94,20 @@ pub fn Rules.checked_coverage(self) -> Share fails BadRules {
 }
 
 pub fn Rules.checked_skew(self) -> Length fails BadRules {
+  claim succeeds == (@max_skew >= 0s)
+  claim if succeeds { result == @max_skew.micros() }
+
   if @max_skew < 0s { reject("max_skew can't be negative") }
   @max_skew.micros()
 }
 
 pub fn Rules.new_market(self, pair: Pair) -> Market fails BadRules {
+  claim succeeds
+    == (pair.max_age > 0s and 0 <= pair.max_deviation <= 100 and 1 <= pair.min_banks <= @banks.size)
+
+  claim if succeeds { @has_limits(result, pair) }
+  claim if succeeds { result.banks.all(history => history.ticks.is_empty()) }
+
   if pair.max_age <= 0s { reject("{pair.name} needs a max_age above 0") }
   if not 0 <= pair.max_deviation <= 100 {
     reject("{pair.name} needs a max_deviation from 0 to 100")
@@ -107,7 +121,20 @@ pub fn Rules.new_market(self, pair: Pair) -> Market fails BadRules {
   Market.new(@banks.size, pair.max_age.micros(), quorum)
 }
 
+// The market has a history for each bank, and exactly the limits that the rules give its pair.
+pub spec fn Rules.has_limits(self, market: Market, pair: Pair) -> Bool {
+  market.quorum.min_banks == pair.min_banks
+    and market.quorum.max_deviation == pair.max_deviation
+    and market.banks.size == @banks.size
+    and every history in market.banks { history.max_age == pair.max_age.micros() }
+}
+
 pub fn Rules.format_of(self, currency: Currency) -> Format fails BadRules {
+  claim succeeds == (currency.per >= 1 and 0 <= currency.places <= 9)
+  claim if succeeds {
+    result.per == currency.per and result.places == currency.places and result.rounding == @rounding
+  }
+
   if currency.per < 1 { reject("{currency.code} needs a per of at least 1") }
   if not 0 <= currency.places <= 9 { reject("{currency.code} needs from 0 to 9 places") }
   Format { per: currency.per, places: currency.places, rounding: @rounding }

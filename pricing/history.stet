@@ -59,6 +59,7 @@ pub fn History.next_change(self, now: Instant, limit: Instant) -> Instant {
 
 // Drops the quotes that had been replaced by `now`.
 pub fn History.forget_before(edit self, now: Instant) {
+  claim @max_age == old @max_age
   claim every later: Instant {
     if later >= now { @mid_at(later) == (old self).mid_at(later) }
   }

@@ -6,7 +6,7 @@ import ./timeline { Span, fills, price_at }
 import ./units { Instant, Length }
 
 // Banks are numbered by their place in `banks`.
-pub type Market { quorum: Quorum, pub readonly banks: List<History> }
+pub type Market { pub readonly quorum: Quorum, pub readonly banks: List<History> }
 
 // How long one bank was left out of the price, for each reason.
 pub data LeftOut { stale: Length = 0, stray: Length = 0 }
@@ -20,6 +20,8 @@ pub fn Market.new(bank_count: Size, max_age: Length, quorum: Quorum) -> Market {
 
 pub fn Market.add(edit self, bank: Size, tick: Tick) {
   require bank < @banks.size
+
+  claim @quorum == old @quorum and @banks[bank].max_age == (old @banks)[bank].max_age
 
   // A bank's quotes only ever touch its own history.
   claim @banks.size == old @banks.size and @banks[bank].ticks.has(tick)
@@ -94,7 +96,8 @@ fn add_left_out(edit left_out: [LeftOut], standings: [Standing], length: Length)
 
 // Drops the quotes that can't affect `now` or anything after it.
 pub fn Market.forget_before(edit self, now: Instant) {
-  claim @banks.size == old @banks.size
+  claim @quorum == old @quorum and @banks.size == old @banks.size
+  claim every bank, history in @banks { history.max_age == (old @banks)[bank].max_age }
   claim every later: Instant {
     if later >= now { @verdict_at(later) == (old self).verdict_at(later) }
   }
