@@ -57,6 +57,8 @@ pub type Builder {
   claim @min_coverage == @rules.min_coverage and @max_skew == @rules.max_skew.micros()
   claim @markets.size == @rules.pairs.size
     and every pair, market in @markets { @rules.has_limits(market, @rules.pairs[pair]) }
+  claim @tallies.size == @rules.currencies.size
+    and every i, tally in @tallies { tally.is_for(@rules, @rules.currencies[i]) }
   claim every method { @rules == old @rules and @settled >= old @settled }
 
 // Makes a builder for its first period. Quotes may be pushed before that starts.

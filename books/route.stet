@@ -1,6 +1,7 @@
 // A way from one currency to another, through one pair or two, with its running totals for the
 // current period.
 
+import ./path { Step, cross_path, direct_path, step }
 import ./report { Evidence, Exclusion }
 import ./rules { Rules }
 import /pricing/average { Average, shared_time, shared_total, weigh }
@@ -12,8 +13,11 @@ import /pricing/units { Instant, Length, Percent, whole }
 // `pair` is a place in the rules' pairs, and `left_out` has an item for each bank.
 pub data Leg { pair: Size, factor: Factor, left_out: List<LeftOut> }
 
+pub spec fn Leg.step(self) -> Step { Step { pair: @pair, is_inverted: @factor.is_inverted } }
+
 // Returns the leg that prices `from` in `to`, if the banks quote that pair either way round.
 pub fn Leg.find(rules: Rules, from: Str, to: Str) -> Leg? {
+  claim step(rules, from, to) == if result is some(leg) { leg.step() } else { none }
   claim if result is some(leg) {
     leg.pair < rules.pairs.size
       and rules.pairs[leg.pair].name
@@ -54,11 +58,22 @@ pub type Route { pub readonly legs: List<Leg> }
   // Both legs of a cross have the same coverage.
   claim @legs.all(leg => leg.factor.average.time == @legs[0].factor.average.time)
 
+pub spec fn Route.path(self) -> [Step] { @legs.map(leg => leg.step()) }
+
+// There's a route just if there's a path, and the route takes it.
+pub spec fn takes(route: Route?, path: [Step]?) -> Bool {
+  if route is some(found) { path is some(steps) and found.path() == steps } else { path is none }
+}
+
 pub fn Route.direct(rules: Rules, currency: Str) -> Route? {
+  claim takes(result, direct_path(rules, currency))
+
   Route { legs: [try Leg.find(rules, currency, rules.home)] }
 }
 
 pub fn Route.cross(rules: Rules, currency: Str) -> Route? {
+  claim takes(result, cross_path(rules, currency))
+
   Route {
     legs: [try Leg.find(rules, currency, rules.via), try Leg.find(rules, rules.via, rules.home)],
   }
@@ -68,7 +83,7 @@ pub fn Route.cross(rules: Rules, currency: Str) -> Route? {
 pub fn Route.record(edit self, surveys: [Survey], from: Instant, to: Instant) {
   proved require every survey in surveys { fills(survey.spans, from, to) }
 
-  claim @legs.size == old @legs.size
+  claim @legs.size == old @legs.size and @path() == old @path()
   claim every i, leg in @legs {
     before = (old @legs)[i]
     own = surveys[before.pair].spans
@@ -88,7 +103,7 @@ pub fn Route.record(edit self, surveys: [Survey], from: Instant, to: Instant) {
 
 // Clears the totals, for a new period.
 pub fn Route.clear(edit self) {
-  claim @covered() == 0
+  claim @covered() == 0 and @path() == old @path()
 
   @legs = @legs.map(leg => Leg.new(leg.pair, leg.factor.is_inverted, leg.left_out.size))
 }

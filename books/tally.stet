@@ -1,7 +1,8 @@
 // One currency's routes over the current period, and the choice between them.
 
+import ./path { cross_path, direct_path }
 import ./report { Booking, Evidence, Outcome, Rate }
-import ./route { Route }
+import ./route { Route, takes }
 import ./rules { BadRules, Currency, Rules }
 import /pricing/market { Survey }
 import /pricing/rate { Format, rate_of, rate_text }
@@ -10,7 +11,25 @@ import /pricing/units { Instant, Length, Share }
 
 pub type Tally { code: Text, format: Format, direct: Route?, cross: Route? }
 
+// The tally has the currency's own format, and the routes that the rules give it.
+pub spec fn Tally.is_for(self, rules: Rules, currency: Currency) -> Bool {
+  @code == currency.code
+    and @format.per == currency.per
+    and @format.places == currency.places
+    and @format.rounding == rules.rounding
+    and takes(@direct, direct_path(rules, currency.code))
+    and takes(@cross, cross_path(rules, currency.code))
+}
+
 pub fn Tally.new(rules: Rules, currency: Currency) -> Tally fails BadRules {
+  claim if succeeds { result.is_for(rules, currency) }
+  claim succeeds
+    == (currency.code != rules.home
+      and (direct_path(rules, currency.code) is not none
+        or cross_path(rules, currency.code) is not none)
+      and currency.per >= 1
+      and 0 <= currency.places <= 9)
+
   code = currency.code
   if code == rules.home { fail BadRules { message: "{code} is the home currency" } }
 
