@@ -4,6 +4,8 @@
 // period when it's over. Time that no quote can still arrive for is *settled*: it's added to the
 // period's totals, and its quotes are forgotten.
 
+import ./books/agreement { remembers }
+import ./books/ledger { Entry, Ledger }
 import ./books/report { Period, Report }
 import ./books/rules { BadRules, Rules, all_differ }
 import ./books/tally { Tally, follows_coverage }
@@ -52,18 +54,32 @@ pub type Builder {
   period: Period,
   // All time before this is settled.
   settled: Instant = -(1 << 59),
+  // Every quote that was taken. Only proofs have this, so it takes no memory.
+  taken: ProofOnly<List<Entry>> = proof_only([]),
 } where min_coverage > 0 and period.start < period.end and settled <= period.end.micros()
   claim all_differ(@rules.banks) and all_differ(@rules.pairs.map(pair => pair.name))
   claim @min_coverage == @rules.min_coverage and @max_skew == @rules.max_skew.micros()
-  claim @markets.size == @rules.pairs.size
-    and every pair, market in @markets { @rules.has_limits(market, @rules.pairs[pair]) }
+  claim remembers(@markets, @ledger(), @settled)
   claim @tallies.size == @rules.currencies.size
     and every i, tally in @tallies { tally.is_for(@rules, @rules.currencies[i]) }
   claim every method { @rules == old @rules and @settled >= old @settled }
 
+spec fn Builder.ledger(self) -> Ledger { Ledger { rules: @rules, entries: @taken } }
+
+// The entry has the quote's own bank, pair, stamp and mid.
+spec fn is_entry_for(entry: Entry, quote: Quote, rules: Rules) -> Bool {
+  entry.bank < rules.banks.size
+    and entry.pair < rules.pairs.size
+    and rules.banks[entry.bank].bytes == quote.bank
+    and rules.pairs[entry.pair].name.bytes == quote.pair
+    and entry.tick.at == quote.stamp_micros
+    and entry.tick.mid == quote.bid.units + quote.ask.units
+}
+
 // Makes a builder for its first period. Quotes may be pushed before that starts.
 export fn Builder.new(rules: Rules, period: Period) -> Builder fails BadRules | BadPeriod {
   claim if succeeds { result.rules == rules and result.period == period }
+  claim if succeeds { result.taken.size == 0 and result.settled == -(1 << 59) }
 
   rules.check_names()
   if period.start >= period.end { fail BadPeriod.empty }
@@ -89,6 +105,15 @@ export fn Builder.push(edit self, quote: Quote, now: Moment) fails Refusal {
       and @settled <= quote.stamp_micros <= 1 << 59)
 
   claim if fails { identical(self, old self) }
+  claim @period == old @period
+  claim if succeeds {
+    @taken.last() is some(entry)
+      and @taken == old @taken + [entry]
+      and is_entry_for(entry, quote, @rules)
+  }
+
+  // Time isn't settled while a timely quote could still arrive for it.
+  claim @settled <= max(old @settled, now.micros() - @max_skew)
 
   bank = @rules.banks.find_where(name => name.bytes == quote.bank) else fail Refusal.unknown_bank
   pair =
@@ -102,7 +127,9 @@ export fn Builder.push(edit self, quote: Quote, now: Moment) fails Refusal {
   if quote.stamp_micros > now.micros() + @max_skew { fail Refusal.too_early }
   at = Instant.of(quote.stamp_micros) else fail Refusal.too_early
 
-  @markets[pair].add(bank, Tick { at, mid: quote.bid.units + quote.ask.units })
+  tick = Tick { at, mid: quote.bid.units + quote.ask.units }
+  @markets[pair].add(bank, tick)
+  @taken = proof_only(@taken + [Entry { pair, bank, tick }])
 
   // Forgetting moves the quotes that are left, so a step is also at least as long as they span.
   until = min(earliest, @period.end.micros())
@@ -120,6 +147,10 @@ export fn Builder.close(edit self, now: Moment, next: Period) -> Report fails Ba
 
   claim if fails { identical(self, old self) }
   claim if succeeds { result.period == closed and @period == next }
+  claim @taken == old @taken
+
+  // No quote can be taken for a period once it's closed.
+  claim if succeeds { @settled == closed.end.micros() }
   claim if succeeds {
     every booking in result.bookings {
       follows_coverage(booking, old @min_coverage, (closed.end - closed.start).micros())
@@ -144,6 +175,8 @@ export fn Builder.close(edit self, now: Moment, next: Period) -> Report fails Ba
 
 fn Builder.settle(edit self, until: Instant) {
   require @settled <= until <= @period.end.micros()
+
+  claim @settled == until and @period == old @period and @taken == old @taken
 
   // Time before the period's start isn't counted, though a quote from then may still be fresh.
   from = max(@settled, @period.start.micros())

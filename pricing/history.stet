@@ -12,9 +12,23 @@ pub type History { pub readonly max_age: Length, pub readonly ticks: List<Tick> 
 
 pub fn History.new(max_age: Length) -> History { History { max_age } }
 
+// The last quote that's stamped at or before `now`, whether or not it's still fresh.
+pub spec fn History.latest_at(self, now: Int) -> Tick? {
+  @ticks[try @ticks.find_last_where(tick => tick.at <= now)]
+}
+
+// A new quote stands from its stamp until one with a later stamp does, and nothing else changes.
+pub spec fn History.is_after_adding(self, before: History, tick: Tick) -> Bool {
+  @max_age == before.max_age and every now: Instant {
+    standing = before.latest_at(now)
+    is_replaced = tick.at <= now and not (standing is some(other) and other.at > tick.at)
+    @latest_at(now) == if is_replaced { tick } else { standing }
+  }
+}
+
 // Quotes may come in any order. One with the same stamp as an earlier one replaces it.
 pub fn History.add(edit self, tick: Tick) {
-  claim @max_age == old @max_age
+  claim @is_after_adding(old self, tick)
   claim @ticks.has(tick)
   claim every other in old @ticks { other.at == tick.at or @ticks.has(other) }
   claim every other in @ticks { other == tick or (old @ticks).has(other) }
@@ -35,6 +49,9 @@ pub fn History.mid_at(self, now: Instant) -> Mid? {
       result == tick.mid
     }
   }
+
+  claim result
+    == if @latest_at(now) is some(tick) and now - tick.at < @max_age { tick.mid } else { none }
 
   latest = try @ticks.get(@count_through(now) - 1)
   if now - latest.at < @max_age { latest.mid } else { none }
@@ -62,6 +79,10 @@ pub fn History.forget_before(edit self, now: Instant) {
   claim @max_age == old @max_age
   claim every later: Instant {
     if later >= now { @mid_at(later) == (old self).mid_at(later) }
+  }
+
+  claim every later: Instant {
+    if later >= now { @latest_at(later) == (old self).latest_at(later) }
   }
 
   claim every i, tick in @ticks { i == 0 or tick.at > now }

@@ -21,7 +21,7 @@ pub fn Market.new(bank_count: Size, max_age: Length, quorum: Quorum) -> Market {
 pub fn Market.add(edit self, bank: Size, tick: Tick) {
   require bank < @banks.size
 
-  claim @quorum == old @quorum and @banks[bank].max_age == (old @banks)[bank].max_age
+  claim @quorum == old @quorum and @banks[bank].is_after_adding((old @banks)[bank], tick)
 
   // A bank's quotes only ever touch its own history.
   claim @banks.size == old @banks.size and @banks[bank].ticks.has(tick)
@@ -97,7 +97,13 @@ fn add_left_out(edit left_out: [LeftOut], standings: [Standing], length: Length)
 // Drops the quotes that can't affect `now` or anything after it.
 pub fn Market.forget_before(edit self, now: Instant) {
   claim @quorum == old @quorum and @banks.size == old @banks.size
-  claim every bank, history in @banks { history.max_age == (old @banks)[bank].max_age }
+  claim every bank, history in @banks {
+    before = (old @banks)[bank]
+    history.max_age == before.max_age and every later: Instant {
+      if later >= now { history.latest_at(later) == before.latest_at(later) }
+    }
+  }
+
   claim every later: Instant {
     if later >= now { @verdict_at(later) == (old self).verdict_at(later) }
   }
