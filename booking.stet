@@ -4,7 +4,9 @@
 // period when it's over. Time that no quote can still arrive for is *settled*: it's added to the
 // period's totals, and its quotes are forgotten.
 
-import ./books/agreement { remembers }
+import ./books/agreement {
+  all_count, both_count, describes, remembers, survey_is_right, tallies_stay, tally_grows,
+}
 import ./books/ledger { Entry, Ledger }
 import ./books/report { Period, Report }
 import ./books/rules { BadRules, Rules, all_differ }
@@ -59,9 +61,16 @@ pub type Builder {
 } where min_coverage > 0 and period.start < period.end and settled <= period.end.micros()
   claim all_differ(@rules.banks) and all_differ(@rules.pairs.map(pair => pair.name))
   claim @min_coverage == @rules.min_coverage and @max_skew == @rules.max_skew.micros()
+  // The markets stand for the unsettled time, and the tallies for the period's settled time.
   claim remembers(@markets, @ledger(), @settled)
   claim @tallies.size == @rules.currencies.size
     and every i, tally in @tallies { tally.is_for(@rules, @rules.currencies[i]) }
+  claim all_count(
+    @tallies,
+    @ledger(),
+    @period.start.micros(),
+    max(@settled, @period.start.micros()),
+  )
   claim every method { @rules == old @rules and @settled >= old @settled }
 
 spec fn Builder.ledger(self) -> Ledger { Ledger { rules: @rules, entries: @taken } }
@@ -131,6 +140,15 @@ export fn Builder.push(edit self, quote: Quote, now: Moment) fails Refusal {
   @markets[pair].add(bank, tick)
   @taken = proof_only(@taken + [Entry { pair, bank, tick }])
 
+  // The quote isn't stamped in settled time, so the totals still hold.
+  proof tallies_stay(
+    @tallies,
+    (old self).ledger(),
+    Ledger { rules: @rules, entries: @taken },
+    @period.start.micros(),
+    max(@settled, @period.start.micros()),
+  )
+
   // Forgetting moves the quotes that are left, so a step is also at least as long as they span.
   until = min(earliest, @period.end.micros())
   if until - @settled >= max(settling_step.micros(), @max_skew) { @settle(until) }
@@ -178,11 +196,30 @@ fn Builder.settle(edit self, until: Instant) {
 
   claim @settled == until and @period == old @period and @taken == old @taken
 
+  spec ledger = @ledger()
+
   // Time before the period's start isn't counted, though a quote from then may still be fresh.
   from = max(@settled, @period.start.micros())
   if from < until {
     surveys = @markets.map(market => market.survey(from, until))
-    for edit tally in @tallies { tally.record(surveys, from, until) }
+    prove every pair, survey in surveys { describes(survey, ledger, pair, from, until) } by {
+      survey_is_right(@markets, ledger, @settled, pair, from, until)
+    }
+
+    for i, edit tally in @tallies {
+      invariant @tallies.size == old @tallies.size and every j, other in @tallies {
+        before = (old @tallies)[j]
+        if j < i { other.is_after_recording(before, surveys, from, until) } else { other == before }
+      }
+
+      tally.record(surveys, from, until)
+    }
+
+    prove every i, tally in @tallies {
+      both_count(tally, ledger, @period.start.micros(), until)
+    } by {
+      tally_grows((old @tallies)[i], tally, surveys, ledger, @period.start.micros(), from, until)
+    }
   }
 
   for edit market in @markets { market.forget_before(until) }

@@ -1,7 +1,12 @@
 // How the builder's parts stand for a Ledger, and the lemmas that keep them so.
 
-import ./ledger { Entry, Ledger, latest }
-import /pricing/market { Market }
+import ./ledger { Entry, Ledger, latest, one_more, only_mids_matter }
+import ./route { Route }
+import ./tally { Tally }
+import /pricing/average { one_more_shared, shared_time, shared_total }
+import /pricing/consensus { Standing }
+import /pricing/market { Market, Survey }
+import /pricing/timeline { Span, fills, price_at }
 import /pricing/units { Instant }
 
 // Each market has its pair's limits, and from `since` on, it knows each bank's latest quote.
@@ -15,5 +20,189 @@ pub spec fn remembers(markets: [Market], ledger: Ledger, since: Instant) -> Bool
           }
         }
       }
+  }
+}
+
+// The survey has the ledger's prices and exclusions for a pair, over a stretch of time.
+pub spec fn describes(
+  survey: Survey,
+  ledger: Ledger,
+  pair: Int,
+  from: Instant,
+  to: Instant,
+) -> Bool {
+  fills(survey.spans, from, to)
+    and every now in from..to { price_at(survey.spans, now) == ledger.price(pair, now) }
+    and survey.left_out.size == ledger.rules.banks.size
+    and every bank, left_out in survey.left_out {
+      left_out.stale == ledger.time_as(:stale, pair, bank, from, to)
+        and left_out.stray == ledger.time_as(:stray, pair, bank, from, to)
+    }
+}
+
+proof fn same_verdict(markets: [Market], ledger: Ledger, since: Instant, pair: Int, now: Instant) {
+  require remembers(markets, ledger, since), 0 <= pair < markets.size, since <= now
+
+  claim ledger.verdict(pair, now) == markets[pair].verdict_at(now)
+
+  prove every bank, history in markets[pair].banks {
+    history.mid_at(now) == ledger.mid(pair, bank, now)
+  }
+
+  prove markets[pair].banks.map(history => history.mid_at(now)) == ledger.mids(pair, now)
+}
+
+pub proof fn survey_is_right(
+  markets: [Market],
+  ledger: Ledger,
+  since: Instant,
+  pair: Int,
+  from: Instant,
+  to: Instant,
+) {
+  require remembers(markets, ledger, since), 0 <= pair < markets.size, since <= from <= to
+  require markets[pair].survey(from, to) returns _
+
+  claim describes(markets[pair].survey(from, to), ledger, pair, from, to)
+
+  prove every now in from..to { ledger.verdict(pair, now) == markets[pair].verdict_at(now) } by {
+    same_verdict(markets, ledger, since, pair, now)
+  }
+}
+
+// The route's totals count each of the ledger's microseconds in that time once.
+pub spec fn counts(route: Route, ledger: Ledger, from: Int, to: Int) -> Bool {
+  opaque
+  every i, leg in route.legs {
+    partner = route.legs[route.legs.size - 1 - i].pair
+    leg.factor.average.time == ledger.covered(leg.pair, partner, from, to)
+      and leg.factor.average.total == ledger.total(leg.pair, partner, from, to)
+      and leg.left_out.size == ledger.rules.banks.size
+      and every bank, left_out in leg.left_out {
+        left_out.stale == ledger.time_as(:stale, leg.pair, bank, from, to)
+          and left_out.stray == ledger.time_as(:stray, leg.pair, bank, from, to)
+      }
+  }
+}
+
+pub spec fn both_count(tally: Tally, ledger: Ledger, from: Int, to: Int) -> Bool {
+  (if tally.direct is some(route) { counts(route, ledger, from, to) })
+    and (if tally.cross is some(route) { counts(route, ledger, from, to) })
+}
+
+pub spec fn all_count(tallies: [Tally], ledger: Ledger, from: Int, to: Int) -> Bool {
+  every tally in tallies { both_count(tally, ledger, from, to) }
+}
+
+proof fn totals_grow(
+  own: [Span],
+  other: [Span],
+  ledger: Ledger,
+  pair: Int,
+  partner: Int,
+  start: Int,
+  from: Int,
+  to: Int,
+) {
+  require start <= from <= to
+  require every now in from..to { price_at(own, now) == ledger.price(pair, now) }
+  require every now in from..to { price_at(other, now) == ledger.price(partner, now) }
+  decreases to - from
+
+  claim ledger.covered(pair, partner, start, to)
+    == ledger.covered(pair, partner, start, from) + shared_time(own, other, from, to)
+  claim ledger.total(pair, partner, start, to)
+    == ledger.total(pair, partner, start, from) + shared_total(own, other, from, to)
+
+  if from < to {
+    totals_grow(own, other, ledger, pair, partner, start, from, to - 1)
+    one_more(ledger, pair, partner, start, to - 1)
+    one_more_shared(own, other, from, to - 1)
+  }
+}
+
+proof fn times_grow(ledger: Ledger, pair: Int, start: Int, from: Int, to: Int) {
+  require start <= from <= to
+
+  claim every bank in 0..ledger.rules.banks.size {
+    every standing: Standing {
+      ledger.time_as(standing, pair, bank, start, to)
+        == ledger.time_as(standing, pair, bank, start, from)
+          + ledger.time_as(standing, pair, bank, from, to)
+    }
+  }
+
+  prove range_list(start, to) == range_list(start, from) + range_list(from, to)
+}
+
+proof fn route_grows(
+  before: Route,
+  after: Route,
+  surveys: [Survey],
+  ledger: Ledger,
+  start: Int,
+  from: Instant,
+  to: Instant,
+) {
+  require start <= from <= to,
+    every pair, survey in surveys { describes(survey, ledger, pair, from, to) }
+  require counts(before, ledger, start, from), after.is_after_recording(before, surveys, from, to)
+
+  claim counts(after, ledger, start, to)
+
+  first = before.legs[0].pair
+  last = before.legs[before.legs.size - 1].pair
+  totals_grow(surveys[first].spans, surveys[last].spans, ledger, first, last, start, from, to)
+  totals_grow(surveys[last].spans, surveys[first].spans, ledger, last, first, start, from, to)
+  times_grow(ledger, first, start, from, to)
+  times_grow(ledger, last, start, from, to)
+}
+
+proof fn route_stays(route: Route, a: Ledger, b: Ledger, from: Int, to: Int) {
+  require a.is_alike(b, from, to), counts(route, a, from, to)
+
+  claim counts(route, b, from, to)
+
+  first = route.legs[0].pair
+  last = route.legs[route.legs.size - 1].pair
+  only_mids_matter(a, b, first, last, from, to)
+  only_mids_matter(a, b, last, first, from, to)
+}
+
+// Totals that hold for one ledger hold for any that's alike.
+pub proof fn tallies_stay(tallies: [Tally], a: Ledger, b: Ledger, from: Int, to: Int) {
+  require a.is_alike(b, from, to), all_count(tallies, a, from, to)
+
+  claim all_count(tallies, b, from, to)
+
+  prove every tally in tallies { both_count(tally, b, from, to) } by {
+    if tally.direct is some(route) { route_stays(route, a, b, from, to) }
+    if tally.cross is some(route) { route_stays(route, a, b, from, to) }
+  }
+}
+
+// Recording the stretch that comes next extends the totals to its end.
+pub proof fn tally_grows(
+  before: Tally,
+  after: Tally,
+  surveys: [Survey],
+  ledger: Ledger,
+  start: Int,
+  from: Instant,
+  to: Instant,
+) {
+  require start <= from <= to,
+    every pair, survey in surveys { describes(survey, ledger, pair, from, to) }
+  require both_count(before, ledger, start, from),
+    after.is_after_recording(before, surveys, from, to)
+
+  claim both_count(after, ledger, start, to)
+
+  if before.direct is some(earlier) and after.direct is some(route) {
+    route_grows(earlier, route, surveys, ledger, start, from, to)
+  }
+
+  if before.cross is some(earlier) and after.cross is some(route) {
+    route_grows(earlier, route, surveys, ledger, start, from, to)
   }
 }

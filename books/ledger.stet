@@ -2,7 +2,9 @@
 // forgets, so it's only for proofs. The builder is proved to give the same answers.
 
 import ./rules { Rules }
+import /pricing/consensus { Quorum, Standing, Verdict, judge }
 import /pricing/history { Tick }
+import /pricing/units { Median, Mid }
 
 // A quote that was taken. `pair` and `bank` are places in the rules' lists.
 pub data Entry { pair: Size, bank: Size, tick: Tick }
@@ -16,4 +18,115 @@ pub spec fn latest(entries: [Entry], pair: Int, bank: Int, now: Int) -> Tick? {
   before = latest(entries[..entries.size - 1], pair, bank, now)
   is_own = last.pair == pair and last.bank == bank and last.tick.at <= now
   if is_own and not (before is some(tick) and tick.at > last.tick.at) { last.tick } else { before }
+}
+
+// The bank's one say on a pair, which is none if its latest quote is stale.
+pub spec fn Ledger.mid(self, pair: Int, bank: Int, now: Int) -> Mid? {
+  max_age = (try @rules.pairs.get(pair)).max_age
+  tick = try latest(@entries, pair, bank, now)
+  if now - tick.at < max_age.micros() { tick.mid } else { none }
+}
+
+pub spec fn Ledger.mids(self, pair: Int, now: Int) -> [Mid?] {
+  claim result.size == @rules.banks.size
+  claim every bank, mid in result { mid == @mid(pair, bank, now) }
+
+  range_list(0, @rules.banks.size).map(bank => @mid(pair, bank, now))
+}
+
+// It's none only for a pair or a limit that no builder has.
+pub spec fn Ledger.verdict(self, pair: Int, now: Int) -> Verdict? {
+  limits = try @rules.pairs.get(pair)
+  if limits.min_banks < 1 or not 0 <= limits.max_deviation <= 100 { return none }
+  judge(@mids(pair, now), Quorum {
+    min_banks: limits.min_banks,
+    max_deviation: limits.max_deviation,
+  })
+}
+
+pub spec fn Ledger.price(self, pair: Int, now: Int) -> Median? { (try @verdict(pair, now)).price }
+
+pub spec fn Ledger.standing(self, pair: Int, bank: Int, now: Int) -> Standing? {
+  (try @verdict(pair, now)).standings.get(bank)
+}
+
+// The number of microseconds at which both pairs have a price.
+pub spec fn Ledger.covered(self, pair: Int, partner: Int, from: Int, to: Int) -> Int {
+  range_list(from, to)
+    .count(now => @price(pair, now) is not none and @price(partner, now) is not none)
+}
+
+// The sum of the pair's price at each of those microseconds.
+pub spec fn Ledger.total(self, pair: Int, partner: Int, from: Int, to: Int) -> Int {
+  range_list(from, to)
+    .sum(now => if @price(partner, now) is none { 0 } else { @price(pair, now) else 0 })
+}
+
+// The number of microseconds at which a bank has some standing.
+pub spec fn Ledger.time_as(
+  self,
+  standing: Standing,
+  pair: Int,
+  bank: Int,
+  from: Int,
+  to: Int,
+) -> Int {
+  range_list(from, to).count(now => @standing(pair, bank, now) == standing)
+}
+
+// Both ledgers have the same rules, and give each bank the same say throughout that time.
+pub spec fn Ledger.is_alike(self, other: Ledger, from: Int, to: Int) -> Bool {
+  @rules == other.rules and every pair in 0..@rules.pairs.size {
+    every bank in 0..@rules.banks.size {
+      every now in from..to { @mid(pair, bank, now) == other.mid(pair, bank, now) }
+    }
+  }
+}
+
+// A ledger's totals depend on nothing else, such as how many quotes it has.
+pub proof fn only_mids_matter(a: Ledger, b: Ledger, pair: Int, partner: Int, from: Int, to: Int) {
+  require a.is_alike(b, from, to)
+
+  claim a.covered(pair, partner, from, to) == b.covered(pair, partner, from, to)
+  claim a.total(pair, partner, from, to) == b.total(pair, partner, from, to)
+  claim every bank in 0..a.rules.banks.size {
+    a.time_as(:stale, pair, bank, from, to) == b.time_as(:stale, pair, bank, from, to)
+      and a.time_as(:stray, pair, bank, from, to) == b.time_as(:stray, pair, bank, from, to)
+  }
+
+  same_verdicts(a, b, pair, from, to)
+  same_verdicts(a, b, partner, from, to)
+  same_totals(a, b, pair, partner, from, to)
+}
+
+proof fn same_verdicts(a: Ledger, b: Ledger, pair: Int, from: Int, to: Int) {
+  require a.is_alike(b, from, to)
+
+  claim every now in from..to { a.verdict(pair, now) == b.verdict(pair, now) }
+}
+
+proof fn same_totals(a: Ledger, b: Ledger, pair: Int, partner: Int, from: Int, to: Int) {
+  require every now in from..to { a.price(pair, now) == b.price(pair, now) }
+  require every now in from..to { a.price(partner, now) == b.price(partner, now) }
+  decreases to - from
+
+  claim a.covered(pair, partner, from, to) == b.covered(pair, partner, from, to)
+  claim a.total(pair, partner, from, to) == b.total(pair, partner, from, to)
+
+  if from < to {
+    same_totals(a, b, pair, partner, from, to - 1)
+    one_more(a, pair, partner, from, to - 1)
+    one_more(b, pair, partner, from, to - 1)
+  }
+}
+
+pub proof fn one_more(ledger: Ledger, pair: Int, partner: Int, from: Int, now: Int) {
+  require from <= now
+
+  spec is_shared = ledger.price(pair, now) is not none and ledger.price(partner, now) is not none
+  claim ledger.covered(pair, partner, from, now + 1)
+    == ledger.covered(pair, partner, from, now) + Int(is_shared)
+  claim ledger.total(pair, partner, from, now + 1)
+    == ledger.total(pair, partner, from, now)
+      + if is_shared { ledger.price(pair, now) else 0 } else { 0 }
 }

@@ -46,10 +46,21 @@ fn Leg.record(edit self, survey: Survey, partner: Survey, from: Instant, to: Ins
   claim @factor.average.total
     == old @factor.average.total + shared_total(survey.spans, partner.spans, from, to)
 
+  claim @pair == old @pair and @factor.is_inverted == old @factor.is_inverted
+  claim is_sum(@left_out, old @left_out, survey.left_out)
+
   @factor.average.add(weigh(survey.spans, partner.spans, from, to))
   for bank, left_out in survey.left_out {
     @left_out[bank].stale += left_out.stale
     @left_out[bank].stray += left_out.stray
+  }
+}
+
+// Each bank's times have grown by its times in `added`.
+spec fn is_sum(left_out: [LeftOut], before: [LeftOut], added: [LeftOut]) -> Bool {
+  left_out.size == before.size and added.size <= before.size and every bank, more in added {
+    left_out[bank].stale == before[bank].stale + more.stale
+      and left_out[bank].stray == before[bank].stray + more.stray
   }
 }
 
@@ -65,14 +76,48 @@ pub spec fn takes(route: Route?, path: [Step]?) -> Bool {
   if route is some(found) { path is some(steps) and found.path() == steps } else { path is none }
 }
 
+// Nothing has been added up.
+pub spec fn Route.is_blank(self, bank_count: Int) -> Bool {
+  every leg in @legs {
+    leg.factor.average.time == 0
+      and leg.factor.average.total == 0
+      and leg.left_out.size == bank_count
+      and every left_out in leg.left_out { left_out.stale == 0 and left_out.stray == 0 }
+  }
+}
+
+// Each leg has gained its own pair's prices while the other leg had one, and its own exclusions.
+pub spec fn Route.is_after_recording(
+  self,
+  before: Route,
+  surveys: [Survey],
+  from: Instant,
+  to: Instant,
+) -> Bool {
+  opaque
+  @legs.size == before.legs.size and every i, leg in @legs {
+    earlier = before.legs[i]
+    surveys.get(earlier.pair) is some(own)
+      and surveys.get(before.legs[@legs.size - 1 - i].pair) is some(other)
+      and leg.step() == earlier.step()
+      and leg.factor.average.time
+        == earlier.factor.average.time + shared_time(own.spans, other.spans, from, to)
+      and leg.factor.average.total
+        == earlier.factor.average.total + shared_total(own.spans, other.spans, from, to)
+      and is_sum(leg.left_out, earlier.left_out, own.left_out)
+  }
+}
+
 pub fn Route.direct(rules: Rules, currency: Str) -> Route? {
   claim takes(result, direct_path(rules, currency))
+  claim if result is some(route) { route.is_blank(rules.banks.size) }
 
   Route { legs: [try Leg.find(rules, currency, rules.home)] }
 }
 
 pub fn Route.cross(rules: Rules, currency: Str) -> Route? {
   claim takes(result, cross_path(rules, currency))
+  claim if result is some(route) { route.is_blank(rules.banks.size) }
 
   Route {
     legs: [try Leg.find(rules, currency, rules.via), try Leg.find(rules, rules.via, rules.home)],
@@ -83,17 +128,7 @@ pub fn Route.cross(rules: Rules, currency: Str) -> Route? {
 pub fn Route.record(edit self, surveys: [Survey], from: Instant, to: Instant) {
   proved require every survey in surveys { fills(survey.spans, from, to) }
 
-  claim @legs.size == old @legs.size and @path() == old @path()
-  claim every i, leg in @legs {
-    before = (old @legs)[i]
-    own = surveys[before.pair].spans
-    other = surveys[(old @legs)[@legs.size - 1 - i].pair].spans
-    leg.pair == before.pair
-      and leg.factor.is_inverted == before.factor.is_inverted
-      and leg.factor.average.time == before.factor.average.time + shared_time(own, other, from, to)
-      and leg.factor.average.total
-        == before.factor.average.total + shared_total(own, other, from, to)
-  }
+  claim @path() == old @path() and @is_after_recording(old self, surveys, from, to)
 
   first = surveys[@legs[0].pair]
   last = surveys[@legs[@legs.size - 1].pair]

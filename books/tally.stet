@@ -9,7 +9,12 @@ import /pricing/rate { Format, rate_of, rate_text }
 import /pricing/timeline { fills }
 import /pricing/units { Instant, Length, Share }
 
-pub type Tally { code: Text, format: Format, direct: Route?, cross: Route? }
+pub type Tally {
+  code: Text,
+  format: Format,
+  pub readonly direct: Route?,
+  pub readonly cross: Route?,
+}
 
 // The tally has the currency's own format, and the routes that the rules give it.
 pub spec fn Tally.is_for(self, rules: Rules, currency: Currency) -> Bool {
@@ -42,9 +47,37 @@ pub fn Tally.new(rules: Rules, currency: Currency) -> Tally fails BadRules {
   Tally { code, format: rules.format_of(currency), direct, cross }
 }
 
+pub spec fn Tally.is_after_recording(
+  self,
+  before: Tally,
+  surveys: [Survey],
+  from: Instant,
+  to: Instant,
+) -> Bool {
+  @code == before.code
+    and @format == before.format
+    and has_recorded(@direct, before.direct, surveys, from, to)
+    and has_recorded(@cross, before.cross, surveys, from, to)
+}
+
+spec fn has_recorded(
+  after: Route?,
+  before: Route?,
+  surveys: [Survey],
+  from: Instant,
+  to: Instant,
+) -> Bool {
+  earlier = before else return after is none
+  after is some(route)
+    and route.path() == earlier.path()
+    and route.is_after_recording(earlier, surveys, from, to)
+}
+
 // Adds a stretch of time. `surveys` has an item for each of the rules' pairs.
 pub fn Tally.record(edit self, surveys: [Survey], from: Instant, to: Instant) {
   proved require every survey in surveys { fills(survey.spans, from, to) }
+
+  claim @is_after_recording(old self, surveys, from, to)
 
   if edit @direct is some(route) { route.record(surveys, from, to) }
   if edit @cross is some(route) { route.record(surveys, from, to) }

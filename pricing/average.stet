@@ -125,3 +125,14 @@ proof fn totals_within(spans: [Span], partner: [Span], from: Int, to: Int, low: 
 
   if from < to { totals_within(spans, partner, from, to - 1, low, high) }
 }
+
+pub proof fn one_more_shared(spans: [Span], partner: [Span], from: Int, now: Int) {
+  require from <= now
+
+  spec is_shared = price_at(spans, now) is not none and price_at(partner, now) is not none
+  claim shared_time(spans, partner, from, now + 1)
+    == shared_time(spans, partner, from, now) + Int(is_shared)
+  claim shared_total(spans, partner, from, now + 1)
+    == shared_total(spans, partner, from, now)
+      + if is_shared { price_at(spans, now) else 0 } else { 0 }
+}
