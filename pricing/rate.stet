@@ -1,6 +1,7 @@
 // Turns exact averages into a decimal rate. This is the only place where a price is rounded.
 
 import big
+import decimal
 import ./average { Average }
 import ./units { Amount, max_amount }
 
@@ -23,7 +24,7 @@ pub data Factor { average: Average, is_inverted: Bool }
 pub fn rate_of(factors: [Factor], format: Format) -> Amount? {
   require factors.all(factor => factor.average.time > 0)
 
-  spec units = rounded(factors, format).value() * 10.power(9 - format.places)
+  spec units = digits_of(factors, format) * 10.power(9 - format.places)
   claim (result is not none) == (0 < units <= 1_000_000_000_000_000_000)
   claim if result is some(rate) { rate.units == units }
 
@@ -43,10 +44,19 @@ fn rounded(factors: [Factor], format: Format) -> big.Integer {
     format.rounding.mode,
   )
 
+  claim result.value() == digits_of(factors, format) by {
+    rounds_as_named(
+      result.value(),
+      numerator(factors) * format.per * 10.power(format.places),
+      denominator(factors),
+      format.rounding,
+    )
+  }
+
   var top = big.Integer.from_int(1), bottom = big.Integer.from_int(1)
   for i, factor in factors {
     invariant top.value() == numerator(factors[..i]) and bottom.value() == denominator(factors[..i])
-    invariant bottom.value() > 0
+    invariant top.value() > 0 and bottom.value() > 0
 
     total = big.Integer.from_i128(factor.average.total)
     total_at_par = big.Integer.from_i128(i128(factor.average.time) * median_of_one)
@@ -56,6 +66,41 @@ fn rounded(factors: [Factor], format: Format) -> big.Integer {
 
   scaled = top.mul_int(format.per).mul_int(10.pow(format.places))
   scaled.div_rounded(bottom, format.rounding.mode) else panic("every average is above zero")
+}
+
+// The exact product of the factors, as a count of the rate's last decimal place.
+pub spec fn digits_of(factors: [Factor], format: Format) -> Int {
+  round_once(
+    numerator(factors) * format.per * 10.power(format.places),
+    denominator(factors),
+    format.rounding,
+  )
+}
+
+// What each way of rounding means, for a fraction that's above zero.
+pub spec fn round_once(top: Int, bottom: Int, rounding: Rounding) -> Int {
+  opaque
+  if bottom <= 0 { return 0 }
+  floor = top.floor_div(bottom)
+  rest = top - floor * bottom
+  goes_up = match rounding {
+    :down => false
+    :up => rest > 0
+    :half_up => 2 * rest >= bottom
+    :half_even => 2 * rest > bottom or (2 * rest == bottom and floor % 2 != 0)
+  }
+
+  floor + Int(goes_up)
+}
+
+proof fn rounds_as_named(quotient: Int, top: Int, bottom: Int, rounding: Rounding) {
+  require top >= 0, bottom > 0, big.is_rounded_quotient(quotient, top, bottom, rounding.mode)
+
+  claim quotient == round_once(top, bottom, rounding)
+
+  floor = top.floor_div(bottom)
+  prove floor * bottom <= top < (floor + 1) * bottom
+  prove quotient == floor or quotient == floor + 1
 }
 
 // The Median that stands for a price of exactly 1.
@@ -76,6 +121,7 @@ pub spec fn denominator(factors: [Factor]) -> Int {
 
 // Writes a rate with exactly the places that it was rounded to.
 pub fn rate_text(rate: Amount, format: Format) -> Text {
-  all_places = rate.text()
-  all_places[..all_places.size - (9 - format.places)].trim_suffix(".")
+  claim result == fixed_point_text(rate.units / 10.power(9 - format.places), format.places)
+
+  decimal.text(rate.units / 10.pow(9 - format.places), format.places)
 }
