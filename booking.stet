@@ -5,11 +5,13 @@
 // period's totals, and its quotes are forgotten.
 
 import ./books/agreement {
-  all_count, both_count, describes, remembers, survey_is_right, tallies_stay, tally_grows,
+  all_count, booking_is_right, both_count, describes, remembers, survey_is_right, tallies_stay,
+  tally_grows,
 }
 import ./books/ledger { Entry, Ledger }
 import ./books/report { Period, Report }
 import ./books/rules { BadRules, Rules, all_differ }
+import ./books/statement { is_booking, is_report }
 import ./books/tally { Tally, follows_coverage }
 import ./pricing/history { Tick }
 import ./pricing/market { Market }
@@ -165,6 +167,7 @@ export fn Builder.close(edit self, now: Moment, next: Period) -> Report fails Ba
 
   claim if fails { identical(self, old self) }
   claim if succeeds { result.period == closed and @period == next }
+  claim if succeeds { is_report(result, old @ledger(), closed) }
   claim @taken == old @taken
 
   // No quote can be taken for a period once it's closed.
@@ -180,15 +183,37 @@ export fn Builder.close(edit self, now: Moment, next: Period) -> Report fails Ba
   if (now - @period.end).micros() < @max_skew { fail BadPeriod.not_over }
 
   @settle(@period.end.micros())
-  length = (@period.end - @period.start).micros()
-  report = Report {
-    period: @period,
-    bookings: @tallies.map(tally => tally.booking(@rules, @min_coverage, length)),
-  }
-
+  report = @report()
   for edit tally in @tallies { tally.clear() }
   @period = next
   report
+}
+
+fn Builder.report(self) -> Report {
+  proved require @settled == @period.end.micros()
+
+  claim is_report(result, @ledger(), @period)
+  claim every booking in result.bookings {
+    follows_coverage(booking, @min_coverage, (@period.end - @period.start).micros())
+  }
+
+  length = (@period.end - @period.start).micros()
+  bookings = @tallies.map(tally => tally.booking(@rules, @min_coverage, length))
+  prove every i, booking in bookings {
+    is_booking(booking, @ledger(), @rules.currencies[i], @period.start.micros(), @settled)
+  } by {
+    booking_is_right(
+      booking,
+      @tallies[i],
+      @ledger(),
+      @rules.currencies[i],
+      @min_coverage,
+      @period.start.micros(),
+      @settled,
+    )
+  }
+
+  Report { period: @period, bookings }
 }
 
 fn Builder.settle(edit self, until: Instant) {

@@ -1,13 +1,17 @@
 // How the builder's parts stand for a Ledger, and the lemmas that keep them so.
 
 import ./ledger { Entry, Ledger, latest, one_more, only_mids_matter }
-import ./route { Route }
+import ./report { Booking, Evidence }
+import ./route { Route, exclusions_of }
+import ./rules { Currency }
+import ./statement { digits, exclusions, is_booking, is_evidence, times_left_out, time_on }
 import ./tally { Tally }
 import /pricing/average { one_more_shared, shared_time, shared_total }
 import /pricing/consensus { Standing }
 import /pricing/market { Market, Survey }
+import /pricing/rate { Format, denominator, digits_of, numerator }
 import /pricing/timeline { Span, fills, price_at }
-import /pricing/units { Instant }
+import /pricing/units { Instant, Share }
 
 // Each market has its pair's limits, and from `since` on, it knows each bank's latest quote.
 pub spec fn remembers(markets: [Market], ledger: Ledger, since: Instant) -> Bool {
@@ -204,5 +208,72 @@ pub proof fn tally_grows(
 
   if before.cross is some(earlier) and after.cross is some(route) {
     route_grows(earlier, route, surveys, ledger, start, from, to)
+  }
+}
+
+// A booking that shows a whole period's totals is the one that the ledger calls for.
+pub proof fn booking_is_right(
+  booking: Booking,
+  tally: Tally,
+  ledger: Ledger,
+  currency: Currency,
+  min_coverage: Share,
+  from: Instant,
+  to: Instant,
+) {
+  require from < to, min_coverage == ledger.rules.min_coverage
+  require tally.is_for(ledger.rules, currency), both_count(tally, ledger, from, to)
+  require tally.is_shown_by(booking, ledger.rules, min_coverage, to - from)
+
+  claim is_booking(booking, ledger, currency, from, to)
+
+  if tally.direct is some(route) and booking.direct is some(evidence) {
+    evidence_is_right(evidence, route, ledger, from, to)
+    digits_are_right(route, tally.format, ledger, currency, from, to)
+  }
+
+  if tally.cross is some(route) and booking.cross is some(evidence) {
+    evidence_is_right(evidence, route, ledger, from, to)
+    digits_are_right(route, tally.format, ledger, currency, from, to)
+  }
+}
+
+proof fn evidence_is_right(
+  evidence: Evidence,
+  route: Route,
+  ledger: Ledger,
+  from: Instant,
+  to: Instant,
+) {
+  require from < to,
+    counts(route, ledger, from, to),
+    route.is_shown_by(evidence, ledger.rules, to - from)
+
+  claim is_evidence(evidence, ledger, route.path(), from, to)
+  claim evidence.covered.micros() == time_on(ledger, route.path(), from, to)
+
+  prove every leg in route.legs { leg.left_out == times_left_out(ledger, leg.pair, from, to) }
+  prove evidence.exclusions == exclusions(ledger, route.path(), from, to) by {
+    unfold exclusions(ledger, route.path(), from, to) 3
+    unfold exclusions_of(ledger.rules, route.legs) 3
+  }
+}
+
+proof fn digits_are_right(
+  route: Route,
+  format: Format,
+  ledger: Ledger,
+  currency: Currency,
+  from: Instant,
+  to: Instant,
+) {
+  require counts(route, ledger, from, to), format.rounding == ledger.rules.rounding
+  require format.per == currency.per, format.places == currency.places
+
+  spec factors = route.legs.map(leg => leg.factor)
+  claim digits_of(factors, format) == digits(ledger, route.path(), currency, from, to) by {
+    unfold numerator(factors) 3
+    unfold denominator(factors) 3
+    cases route.legs.size == 1
   }
 }

@@ -71,6 +71,8 @@ pub spec fn Ledger.time_as(
   from: Int,
   to: Int,
 ) -> Int {
+  claim 0 <= result <= max(to - from, 0)
+
   range_list(from, to).count(now => @standing(pair, bank, now) == standing)
 }
 

@@ -148,15 +148,56 @@ pub fn Route.covered(self) -> Length { @legs[0].factor.average.time }
 
 pub fn Route.factors(self) -> List<Factor> { @legs.map(leg => leg.factor) }
 
+// An exclusion for each bank that was left out of a pair for any time, in the rules' order.
+pub spec fn exclusions_on(rules: Rules, pair: Int, left_out: [LeftOut]) -> [Exclusion] {
+  last = left_out.last() else return []
+  before = exclusions_on(rules, pair, left_out[..left_out.size - 1])
+  if last.stale + last.stray > 0
+      and rules.banks.get(left_out.size - 1) is some(bank)
+      and rules.pairs.get(pair) is some(listed) {
+    before
+      + [Exclusion { bank, pair: listed.name, stale: last.stale * 1us, stray: last.stray * 1us }]
+  } else {
+    before
+  }
+}
+
+pub spec fn exclusions_of(rules: Rules, legs: [Leg]) -> [Exclusion] {
+  last = legs.last() else return []
+  exclusions_of(rules, legs[..legs.size - 1]) + exclusions_on(rules, last.pair, last.left_out)
+}
+
+// The evidence shows the route's pairs and its totals.
+pub spec fn Route.is_shown_by(
+  self,
+  evidence: Evidence,
+  rules: Rules,
+  period_length: Length,
+) -> Bool {
+  time = @legs[0].factor.average.time
+  period_length > 0
+    and evidence.covered.micros() == time
+    and evidence.coverage.units == time * 10_000 / period_length
+    and evidence.pairs.size == @legs.size
+    and every i, leg in @legs {
+      rules.pairs.get(leg.pair) is some(pair) and evidence.pairs[i] == pair.name
+    }
+    and evidence.exclusions == exclusions_of(rules, @legs)
+}
+
 pub fn Route.evidence(self, rules: Rules, period_length: Length) -> Evidence {
   require period_length > 0
 
-  claim result.covered.micros() == @covered()
-  claim result.coverage.units == @covered() * 10_000 / period_length
+  claim @is_shown_by(result, rules, period_length)
 
   var exclusions = List<Exclusion>()
-  for leg in @legs {
+  for i, leg in @legs {
+    invariant exclusions == exclusions_of(rules, @legs[..i])
+
     for bank, left_out in leg.left_out {
+      invariant exclusions
+        == exclusions_of(rules, @legs[..i]) + exclusions_on(rules, leg.pair, leg.left_out[..bank])
+
       if left_out == LeftOut {} { continue }
       exclusions.push(Exclusion {
         bank: rules.banks[bank],

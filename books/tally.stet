@@ -4,14 +4,15 @@ import ./path { cross_path, direct_path }
 import ./report { Booking, Evidence, Outcome, Rate }
 import ./route { Route, takes }
 import ./rules { BadRules, Currency, Rules }
+import ./statement { is_outcome }
 import /pricing/market { Survey }
-import /pricing/rate { Format, rate_of, rate_text }
+import /pricing/rate { Format, digits_of, rate_of, rate_text }
 import /pricing/timeline { fills }
 import /pricing/units { Instant, Length, Share }
 
 pub type Tally {
   code: Text,
-  format: Format,
+  pub readonly format: Format,
   pub readonly direct: Route?,
   pub readonly cross: Route?,
 }
@@ -89,9 +90,47 @@ pub fn Tally.clear(edit self) {
   if edit @cross is some(route) { route.clear() }
 }
 
+// The booking shows the tally's totals, and the rate by the first route that has enough coverage.
+pub spec fn Tally.is_shown_by(
+  self,
+  booking: Booking,
+  rules: Rules,
+  min_coverage: Share,
+  period_length: Length,
+) -> Bool {
+  opaque
+  booking.currency == @code
+    and booking.per == @format.per
+    and shows(booking.direct, @direct, rules, period_length)
+    and shows(booking.cross, @cross, rules, period_length)
+    and if @direct is some(route) and covers(booking.direct, min_coverage, period_length) {
+      is_outcome(
+        booking.outcome,
+        false,
+        digits_of(route.legs.map(leg => leg.factor), @format),
+        @format.places,
+      )
+    } else if @cross is some(route) and covers(booking.cross, min_coverage, period_length) {
+      is_outcome(
+        booking.outcome,
+        true,
+        digits_of(route.legs.map(leg => leg.factor), @format),
+        @format.places,
+      )
+    } else {
+      booking.outcome is :too_thin
+    }
+}
+
+spec fn shows(evidence: Evidence?, route: Route?, rules: Rules, period_length: Length) -> Bool {
+  found = route else return evidence is none
+  evidence is some(shown) and found.is_shown_by(shown, rules, period_length)
+}
+
 pub fn Tally.booking(self, rules: Rules, min_coverage: Share, period_length: Length) -> Booking {
   require min_coverage > 0, period_length > 0
 
+  claim @is_shown_by(result, rules, min_coverage, period_length)
   claim follows_coverage(result, min_coverage, period_length)
   claim if result.outcome is :direct(rate) {
     @direct is some(route) and rate_of(route.factors(), @format) == rate.value

@@ -1,0 +1,143 @@
+// What a period's report has to say, given every quote that was taken. Only claims use this.
+
+import ./ledger { Ledger }
+import ./path { Step, cross_path, direct_path }
+import ./report { Booking, Evidence, Exclusion, Outcome, Period, Rate, Report }
+import ./route { exclusions_on }
+import ./rules { Currency }
+import /pricing/market { LeftOut }
+import /pricing/rate { round_once }
+import /pricing/units { Instant }
+
+pub spec fn is_report(report: Report, ledger: Ledger, period: Period) -> Bool {
+  report.period == period
+    and report.bookings.size == ledger.rules.currencies.size
+    and every i, booking in report.bookings {
+      is_booking(
+        booking,
+        ledger,
+        ledger.rules.currencies[i],
+        period.start.micros(),
+        period.end.micros(),
+      )
+    }
+}
+
+pub spec fn is_booking(
+  booking: Booking,
+  ledger: Ledger,
+  currency: Currency,
+  from: Instant,
+  to: Instant,
+) -> Bool {
+  opaque
+  direct = direct_path(ledger.rules, currency.code)
+  cross = cross_path(ledger.rules, currency.code)
+  booking.currency == currency.code
+    and booking.per == currency.per
+    and is_evidence(booking.direct, ledger, direct, from, to)
+    and is_evidence(booking.cross, ledger, cross, from, to)
+    and if direct is some(path) and is_enough(ledger, path, from, to) {
+      is_outcome(booking.outcome, false, digits(ledger, path, currency, from, to), currency.places)
+    } else if cross is some(path) and is_enough(ledger, path, from, to) {
+      is_outcome(booking.outcome, true, digits(ledger, path, currency, from, to), currency.places)
+    } else {
+      booking.outcome is :too_thin
+    }
+}
+
+// The number of microseconds at which all of a path's pairs have a price.
+pub spec fn time_on(ledger: Ledger, path: [Step], from: Instant, to: Instant) -> Int {
+  if path.size == 0 { return 0 }
+  ledger.covered(path[0].pair, path[path.size - 1].pair, from, to)
+}
+
+pub spec fn is_enough(ledger: Ledger, path: [Step], from: Instant, to: Instant) -> Bool {
+  time_on(ledger, path, from, to) * 10_000 >= ledger.rules.min_coverage.units * (to - from)
+}
+
+pub spec fn is_evidence(
+  evidence: Evidence?,
+  ledger: Ledger,
+  path: [Step]?,
+  from: Instant,
+  to: Instant,
+) -> Bool {
+  opaque
+  steps = path else return evidence is none
+  time = time_on(ledger, steps, from, to)
+  evidence is some(found)
+    and from < to
+    and found.covered.micros() == time
+    and found.coverage.units == time * 10_000 / (to - from)
+    and found.pairs.size == steps.size
+    and every i, step in steps {
+      ledger.rules.pairs.get(step.pair) is some(pair) and found.pairs[i] == pair.name
+    }
+    and found.exclusions == exclusions(ledger, steps, from, to)
+}
+
+pub spec fn exclusions(ledger: Ledger, path: [Step], from: Instant, to: Instant) -> [Exclusion] {
+  last = path.last() else return []
+  exclusions(ledger, path[..path.size - 1], from, to)
+    + exclusions_on(ledger.rules, last.pair, times_left_out(ledger, last.pair, from, to))
+}
+
+pub spec fn times_left_out(ledger: Ledger, pair: Int, from: Instant, to: Instant) -> [LeftOut] {
+  claim result.size == ledger.rules.banks.size
+  claim every bank, times in result {
+    times.stale == ledger.time_as(:stale, pair, bank, from, to)
+      and times.stray == ledger.time_as(:stray, pair, bank, from, to)
+  }
+
+  range_list(0, ledger.rules.banks.size).map(bank => LeftOut {
+    stale: ledger.time_as(:stale, pair, bank, from, to),
+    stray: ledger.time_as(:stray, pair, bank, from, to),
+  })
+}
+
+// A step's average price, as a top and a bottom, over the time that it shares with its partner.
+// partner. A price counts in quarters of a billionth.
+pub spec fn mean(
+  ledger: Ledger,
+  step: Step,
+  partner: Step,
+  from: Instant,
+  to: Instant,
+) -> (Int, Int) {
+  total = ledger.total(step.pair, partner.pair, from, to)
+  at_par = ledger.covered(step.pair, partner.pair, from, to) * 4_000_000_000
+  if step.is_inverted { (at_par, total) } else { (total, at_par) }
+}
+
+// The rate by a path, as a count of its last decimal place.
+pub spec fn digits(
+  ledger: Ledger,
+  path: [Step],
+  currency: Currency,
+  from: Instant,
+  to: Instant,
+) -> Int {
+  opaque
+  if path.size == 0 or currency.places < 0 { return 0 }
+  (top, bottom) = if path.size == 1 {
+    mean(ledger, path[0], path[0], from, to)
+  } else {
+    first = mean(ledger, path[0], path[1], from, to)
+    second = mean(ledger, path[1], path[0], from, to)
+    (first.0 * second.0, first.1 * second.1)
+  }
+
+  round_once(top * currency.per * 10.power(currency.places), bottom, ledger.rules.rounding)
+}
+
+// The outcome has that rate, unless it's zero or more than a billion.
+pub spec fn is_outcome(outcome: Outcome, is_cross: Bool, digits: Int, places: Int) -> Bool {
+  if not 0 <= places <= 9 { return false }
+  units = digits * 10.power(9 - places)
+  if not 0 < units <= 1_000_000_000_000_000_000 { return outcome is :out_of_range }
+  outcome is :direct(rate) | :cross(rate)
+    and (outcome is :cross(_)) == is_cross
+    and rate.value.units == units
+    and rate.text == fixed_point_text(digits, places)
+}
