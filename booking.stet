@@ -4,14 +4,16 @@
 // period when it's over. Time that no quote can still arrive for is *settled*: it's added to the
 // period's totals, and its quotes are forgotten.
 
+part promises
+
 import ./books/agreement {
   all_count, booking_is_right, both_count, describes, remembers, survey_is_right, tallies_stay,
   tally_grows,
 }
-import ./books/ledger { Entry, Ledger }
+import ./books/ledger { Entry, Ledger, one_entry_more, still_latest }
 import ./books/report { Period, Report }
 import ./books/rules { BadRules, Rules, all_differ }
-import ./books/statement { is_booking, is_report }
+import ./books/statement { is_booking, is_report, same_report }
 import ./books/tally { Tally, follows_coverage }
 import ./pricing/history { Tick }
 import ./pricing/market { Market }

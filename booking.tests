@@ -1,3 +1,4 @@
+import random
 import ./books/report { Exclusion, Outcome, Rate }
 import ./books/samples { tokyo_rules }
 
@@ -85,6 +86,57 @@ test "a bank gains nothing by quoting more often" {
   builder.all_quote("USD/JPY", 150, 0)
   for second in 0..60 { builder.quote("Chidori", "USD/JPY", 151, second) }
   expect builder.finish().bookings[0].outcome == direct("150.00")
+}
+
+data Arrival { now: Moment, bank: Text, price: Amount, stamp: Moment, is_repeat: Bool }
+
+// Each bank quotes the dollar for two minutes, with some strays and some gaps. Wherever its next
+// quote comes before the last goes stale, it repeats the last in between. All arrive a little late.
+fn arrivals_with_repeats(seed: Int, max_age: Duration) -> List<Arrival> {
+  var rng = random.new(seed), arrivals = List<Arrival>()
+  for bank in tokyo_rules().banks {
+    var stamp = at(-5)
+    while stamp < at(120) {
+      price = Amount.units(rng.between(148_000_000_000, 151_000_000_000))
+      gap = 1us * rng.between(1, max_age.micros() * 5 / 4)
+      for n in 0..=if gap <= max_age { rng.below(4) } else { 0 } {
+        stamped = if n == 0 { stamp } else { stamp + 1us * rng.below(gap.micros()) }
+        now = stamped + 1us * rng.below(2_000_000)
+        arrivals.push(Arrival { now, bank, price, stamp: stamped, is_repeat: n > 0 })
+      }
+
+      stamp += gap
+    }
+  }
+
+  arrivals.sorted_by(arrival => arrival.now)
+}
+
+fn reports_on(arrivals: [Arrival], max_age: Duration) -> List<Report> {
+  var rules = Rules { ..tokyo_rules(), min_coverage: 50 }
+  rules.pairs[0].max_age = max_age
+  rules.currencies[0].places = 9
+  var builder = Builder.new(rules, seconds(0, 60))
+  for arrival in arrivals {
+    quote = quote_of(arrival.bank, "USD/JPY", arrival.price, 0)
+    builder.push(Quote { ..quote, stamp_micros: arrival.stamp.micros() }, arrival.now)
+  }
+
+  [builder.finish(), builder.finish()]
+}
+
+test "repeats that keep no quote fresh for longer change no report" (seed: Int) {
+  arrivals = arrivals_with_repeats(seed, 3s)
+  reports = reports_on(arrivals, 3s)
+  expect arrivals.any(arrival => arrival.is_repeat) and reports[0].bookings[0].outcome is :direct(_)
+  expect reports == reports_on(arrivals.filter(arrival => not arrival.is_repeat), 3s)
+}
+
+test "a repeat that does keep a quote fresh for longer adds just that time" {
+  var builder = first_minute()
+  builder.all_quote("USD/JPY", 150, -20)
+  builder.all_quote("USD/JPY", 150, -15)
+  expect builder.finish().bookings[0].direct?.covered == 45s
 }
 
 test "the report names the stale and the stray" {

@@ -132,3 +132,39 @@ pub proof fn one_more(ledger: Ledger, pair: Int, partner: Int, from: Int, now: I
     == ledger.total(pair, partner, from, now)
       + if is_shared { ledger.price(pair, now) else 0 } else { 0 }
 }
+
+// An entry either changes nothing, or takes over from its own bank's quote with no later a stamp.
+pub proof fn one_entry_more(entries: [Entry], place: Int, pair: Int, bank: Int, now: Int) {
+  require 0 <= place < entries.size
+  decreases entries.size
+
+  spec entry = entries[place]
+  spec without = latest(entries.without(place), pair, bank, now)
+  claim latest(entries, pair, bank, now) == without
+    or (entry.pair == pair
+      and entry.bank == bank
+      and entry.tick.at <= now
+      and latest(entries, pair, bank, now) == entry.tick
+      and not (without is some(tick) and tick.at > entry.tick.at))
+
+  earlier = entries[..entries.size - 1]
+  if place < earlier.size {
+    one_entry_more(earlier, place, pair, bank, now)
+    prove entries.without(place)[..earlier.size - 1] == earlier.without(place)
+  } else {
+    prove entries.without(place) == earlier
+  }
+}
+
+// If a bank has no quote after `then` and up to `now`, the same one is its latest at both.
+pub proof fn still_latest(entries: [Entry], pair: Int, bank: Int, then: Int, now: Int) {
+  decreases entries.size
+
+  claim if then <= now and not (latest(entries, pair, bank, now) is some(tick) and tick.at > then) {
+    latest(entries, pair, bank, now) == latest(entries, pair, bank, then)
+  }
+
+  if entries.size > 0 {
+    still_latest(entries[..entries.size - 1], pair, bank, then, now)
+  }
+}

@@ -1,6 +1,6 @@
 // What a period's report has to say, given every quote that was taken. Only claims use this.
 
-import ./ledger { Ledger }
+import ./ledger { Ledger, only_mids_matter }
 import ./path { Step, cross_path, direct_path }
 import ./report { Booking, Evidence, Exclusion, Outcome, Period, Rate, Report }
 import ./route { exclusions_on }
@@ -140,4 +140,71 @@ pub spec fn is_outcome(outcome: Outcome, is_cross: Bool, digits: Int, places: In
     and (outcome is :cross(_)) == is_cross
     and rate.value.units == units
     and rate.text == fixed_point_text(digits, places)
+}
+
+// Ledgers that give each bank the same say throughout a period have just one report between them.
+pub proof fn same_report(report: Report, other: Report, a: Ledger, b: Ledger, period: Period) {
+  require is_report(report, a, period), is_report(other, b, period)
+  require a.is_alike(b, period.start.micros(), period.end.micros())
+
+  claim report == other
+
+  prove every i, booking in report.bookings { booking == other.bookings[i] } by {
+    same_booking(
+      booking,
+      other.bookings[i],
+      a,
+      b,
+      a.rules.currencies[i],
+      period.start.micros(),
+      period.end.micros(),
+    )
+  }
+}
+
+proof fn same_booking(
+  booking: Booking,
+  other: Booking,
+  a: Ledger,
+  b: Ledger,
+  currency: Currency,
+  from: Instant,
+  to: Instant,
+) {
+  require is_booking(booking, a, currency, from, to), is_booking(other, b, currency, from, to)
+  require a.is_alike(b, from, to)
+
+  claim booking == other
+
+  direct = direct_path(a.rules, currency.code)
+  cross = cross_path(a.rules, currency.code)
+  if direct is some(path) { same_along(a, b, path, currency, from, to) }
+  if cross is some(path) { same_along(a, b, path, currency, from, to) }
+  prove booking.direct == other.direct
+  prove booking.cross == other.cross
+  prove booking.outcome == other.outcome
+}
+
+proof fn same_along(
+  a: Ledger,
+  b: Ledger,
+  path: [Step],
+  currency: Currency,
+  from: Instant,
+  to: Instant,
+) {
+  require a.is_alike(b, from, to), 1 <= path.size <= 2
+
+  claim time_on(a, path, from, to) == time_on(b, path, from, to)
+  claim digits(a, path, currency, from, to) == digits(b, path, currency, from, to)
+  claim exclusions(a, path, from, to) == exclusions(b, path, from, to) by {
+    unfold exclusions(a, path, from, to) 3
+    unfold exclusions(b, path, from, to) 3
+  }
+
+  only_mids_matter(a, b, path[0].pair, path[path.size - 1].pair, from, to)
+  only_mids_matter(a, b, path[path.size - 1].pair, path[0].pair, from, to)
+  prove every step in path {
+    times_left_out(a, step.pair, from, to) == times_left_out(b, step.pair, from, to)
+  }
 }

@@ -1,0 +1,90 @@
+// What an accountant relies on, across several calls. Nothing calls these: they're here to be
+// proved.
+
+part of booking
+
+// `with_repeat` has all of the ledger's quotes and one more, at `place`, which says nothing new.
+spec fn has_idle_repeat(with_repeat: Ledger, ledger: Ledger, place: Int, period: Period) -> Bool {
+  repeat = with_repeat.entries.get(place) else return false
+  pair = ledger.rules.pairs.get(repeat.pair) else return false
+
+  // At its stamp, the bank's quote was still standing, with the same mid.
+  is_repeat = ledger.mid(repeat.pair, repeat.bank, repeat.tick.at) == repeat.tick.mid
+
+  // For as much of the period as it's fresh, the bank would have been fresh without it.
+  is_idle = every now in period.start.micros()..period.end.micros() {
+    if repeat.tick.at <= now < repeat.tick.at + pair.max_age.micros() {
+      ledger.mid(repeat.pair, repeat.bank, now) is not none
+    }
+  }
+
+  with_repeat.rules == ledger.rules
+    and with_repeat.entries.without(place) == ledger.entries
+    and is_repeat
+    and is_idle
+}
+
+// Two builders whose quotes differ by such a repeat give the same report, whenever it arrived, and
+// however each was settled.
+pub fn repeat_changes_no_report(
+  take plain: Builder,
+  take repeated: Builder,
+  place: Int,
+  now: Moment,
+  next: Period,
+) -> ProofOnly<Bool> {
+  claim if succeeds { result }
+
+  spec period = plain.period
+  spec ledger = plain.ledger()
+  spec with_repeat = repeated.ledger()
+  spec applies = repeated.period == period and has_idle_repeat(with_repeat, ledger, place, period)
+
+  var first = plain, second = repeated
+  report = first.close(now, next)
+  other = second.close(now, next)
+  prove if applies { report == other } by {
+    repeat_is_alike(with_repeat, ledger, place, period)
+    same_report(report, other, ledger, with_repeat, period)
+  }
+
+  proof_only(if applies { report == other })
+}
+
+// Unless the feed's clock goes back, one quote can't get the next refused, or let it in.
+pub fn repeat_refuses_no_other(
+  builder: Builder,
+  repeat: Quote,
+  then: Moment,
+  quote: Quote,
+  now: Moment,
+) -> Bool {
+  claim if then <= now { result }
+
+  var plain = copy builder, repeated = copy builder
+  _ = is_taken(edit repeated, repeat, then)
+  is_taken(edit plain, quote, now) == is_taken(edit repeated, quote, now)
+}
+
+fn is_taken(edit builder: Builder, quote: Quote, now: Moment) -> Bool {
+  builder.push(quote, now) catch _ { return false }
+  true
+}
+
+proof fn repeat_is_alike(with_repeat: Ledger, ledger: Ledger, place: Int, period: Period) {
+  require has_idle_repeat(with_repeat, ledger, place, period)
+
+  claim ledger.is_alike(with_repeat, period.start.micros(), period.end.micros())
+
+  repeat = with_repeat.entries[place]
+  prove every pair in 0..ledger.rules.pairs.size {
+    every bank in 0..ledger.rules.banks.size {
+      every now in period.start.micros()..period.end.micros() {
+        ledger.mid(pair, bank, now) == with_repeat.mid(pair, bank, now)
+      }
+    }
+  } by {
+    one_entry_more(with_repeat.entries, place, pair, bank, now)
+    still_latest(ledger.entries, pair, bank, repeat.tick.at, now)
+  }
+}
