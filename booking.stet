@@ -10,7 +10,7 @@ import ./books/agreement {
   all_count, booking_is_right, both_count, describes, remembers, survey_is_right, tallies_stay,
   tally_grows,
 }
-import ./books/ledger { Entry, Ledger, one_entry_more, still_latest }
+import ./books/ledger { Entry, Ledger, none_covered, one_entry_more, still_latest }
 import ./books/report { Period, Report }
 import ./books/rules { BadRules, Rules, all_differ }
 import ./books/statement { is_booking, is_report, same_report }

@@ -3,6 +3,32 @@
 
 part of booking
 
+// No rate is booked for a period in which no quote was ever fresh.
+pub proof fn no_rate_without_quotes(report: Report, ledger: Ledger, period: Period) {
+  require is_report(report, ledger, period),
+    period.start < period.end,
+    ledger.rules.min_coverage > 0
+  require every entry in ledger.entries {
+    entry.tick.at >= period.end.micros()
+      or (ledger.rules.pairs.get(entry.pair) is some(pair)
+        and entry.tick.at + pair.max_age.micros() <= period.start.micros())
+  }
+
+  claim report.bookings.all(booking => booking.outcome is :too_thin)
+
+  from = period.start.micros()
+  to = period.end.micros()
+  prove every pair in 0..ledger.rules.pairs.size {
+    every partner in 0..ledger.rules.pairs.size { ledger.covered(pair, partner, from, to) == 0 }
+  } by {
+    none_covered(ledger, pair, partner, from, to)
+  }
+
+  prove every i, booking in report.bookings { booking.outcome is :too_thin } by {
+    unfold is_booking(booking, ledger, ledger.rules.currencies[i], from, to) 1
+  }
+}
+
 // `with_repeat` has all of the ledger's quotes and one more, at `place`, which says nothing new.
 spec fn has_idle_repeat(with_repeat: Ledger, ledger: Ledger, place: Int, period: Period) -> Bool {
   repeat = with_repeat.entries.get(place) else return false

@@ -14,6 +14,17 @@ pub spec data Ledger { rules: Rules, entries: List<Entry> }
 
 // The bank's quote with the latest stamp up to `now`. Of two with one stamp, the later entry wins.
 pub spec fn latest(entries: [Entry], pair: Int, bank: Int, now: Int) -> Tick? {
+  claim if result is some(tick) {
+    tick.at <= now
+      and entries.any(entry => entry.pair == pair and entry.bank == bank and entry.tick == tick)
+  }
+
+  claim every entry in entries {
+    if entry.pair == pair and entry.bank == bank and entry.tick.at <= now {
+      result is some(tick) and tick.at >= entry.tick.at
+    }
+  }
+
   last = try entries.last()
   before = latest(entries[..entries.size - 1], pair, bank, now)
   is_own = last.pair == pair and last.bank == bank and last.tick.at <= now
@@ -52,6 +63,8 @@ pub spec fn Ledger.standing(self, pair: Int, bank: Int, now: Int) -> Standing? {
 
 // The number of microseconds at which both pairs have a price.
 pub spec fn Ledger.covered(self, pair: Int, partner: Int, from: Int, to: Int) -> Int {
+  claim 0 <= result <= max(to - from, 0)
+
   range_list(from, to)
     .count(now => @price(pair, now) is not none and @price(partner, now) is not none)
 }
@@ -74,6 +87,47 @@ pub spec fn Ledger.time_as(
   claim 0 <= result <= max(to - from, 0)
 
   range_list(from, to).count(now => @standing(pair, bank, now) == standing)
+}
+
+// At each microsecond a bank is counted, stale or a stray, and only one of those. So its times add
+// up to the whole, and none of them is lost or doubled.
+pub proof fn bank_times_add_up(ledger: Ledger, pair: Int, bank: Int, from: Int, to: Int) {
+  require from <= to, 0 <= bank < ledger.rules.banks.size
+  require ledger.rules.pairs.get(pair) is some(limits)
+    and limits.min_banks >= 1
+    and 0 <= limits.max_deviation <= 100
+  decreases to - from
+
+  claim ledger.time_as(:counted, pair, bank, from, to)
+      + ledger.time_as(:stale, pair, bank, from, to)
+      + ledger.time_as(:stray, pair, bank, from, to)
+    == to - from
+
+  if from < to { bank_times_add_up(ledger, pair, bank, from, to - 1) }
+}
+
+// Two periods that meet have the same totals between them as one that spans both.
+pub proof fn periods_add_up(
+  ledger: Ledger,
+  pair: Int,
+  partner: Int,
+  from: Int,
+  middle: Int,
+  to: Int,
+) {
+  require from <= middle <= to
+  decreases to - middle
+
+  claim ledger.covered(pair, partner, from, to)
+    == ledger.covered(pair, partner, from, middle) + ledger.covered(pair, partner, middle, to)
+  claim ledger.total(pair, partner, from, to)
+    == ledger.total(pair, partner, from, middle) + ledger.total(pair, partner, middle, to)
+
+  if middle < to {
+    periods_add_up(ledger, pair, partner, from, middle, to - 1)
+    one_more(ledger, pair, partner, from, to - 1)
+    one_more(ledger, pair, partner, middle, to - 1)
+  }
 }
 
 // Both ledgers have the same rules, and give each bank the same say throughout that time.
@@ -166,5 +220,24 @@ pub proof fn still_latest(entries: [Entry], pair: Int, bank: Int, then: Int, now
 
   if entries.size > 0 {
     still_latest(entries[..entries.size - 1], pair, bank, then, now)
+  }
+}
+
+pub proof fn none_covered(ledger: Ledger, pair: Int, partner: Int, from: Int, to: Int) {
+  require every bank in 0..ledger.rules.banks.size {
+    every now in from..to { ledger.mid(pair, bank, now) is none }
+  }
+
+  decreases to - from
+
+  claim ledger.covered(pair, partner, from, to) == 0
+
+  if from < to {
+    mids = ledger.mids(pair, to - 1)
+    prove every mid in mids { mid is none }
+    prove mids.filter_map(mid => mid).size == 0
+    prove ledger.price(pair, to - 1) is none
+    none_covered(ledger, pair, partner, from, to - 1)
+    one_more(ledger, pair, partner, from, to - 1)
   }
 }
