@@ -8,7 +8,7 @@ part promises
 
 import ./books/agreement {
   all_count, booking_is_right, both_count, describes, remembers, survey_is_right, tallies_stay,
-  tally_grows,
+  tally_grows, tally_has_room,
 }
 import ./books/ledger { Entry, Ledger, none_covered, one_entry_more, still_latest }
 import ./books/report { Period, Report }
@@ -91,6 +91,8 @@ spec fn is_entry_for(entry: Entry, quote: Quote, rules: Rules) -> Bool {
 
 // Makes a builder for its first period. Quotes may be pushed before that starts.
 export fn Builder.new(rules: Rules, period: Period) -> Builder fails BadRules | BadPeriod {
+  claim never panics
+  claim terminates
   claim if succeeds { result.rules == rules and result.period == period }
   claim if succeeds { result.taken.size == 0 and result.settled == -(1 << 59) }
 
@@ -110,6 +112,8 @@ export fn Builder.new(rules: Rules, period: Period) -> Builder fails BadRules | 
 // Takes in a quote. `now` is the time on the feed's own clock. It's needed because a bank's stamp
 // can't be trusted to move time on: one in the wrong time zone would end everyone's period.
 export fn Builder.push(edit self, quote: Quote, now: Moment) fails Refusal {
+  claim never panics
+  claim terminates
   claim succeeds
     == old (@rules.banks.any(name => name.bytes == quote.bank)
       and @rules.pairs.any(pair => pair.name.bytes == quote.pair)
@@ -164,6 +168,9 @@ export fn Builder.push(edit self, quote: Quote, now: Moment) fails Refusal {
 export fn Builder.close(edit self, now: Moment, next: Period) -> Report fails BadPeriod {
   spec closed = old @period
 
+  // The big integers that round a rate multiply and divide by recursion.
+  claim never panics except ["deep recursion"]
+  claim terminates
   claim succeeds
     == (closed.end <= next.start < next.end and now.micros() - closed.end.micros() >= old @max_skew)
 
@@ -233,6 +240,10 @@ fn Builder.settle(edit self, until: Instant) {
       survey_is_right(@markets, ledger, @settled, pair, from, until)
     }
 
+    prove every tally in @tallies { tally.has_room(surveys, until - from) } by {
+      tally_has_room(tally, surveys, ledger, @period.start.micros(), from, until)
+    }
+
     for i, edit tally in @tallies {
       invariant @tallies.size == old @tallies.size and every j, other in @tallies {
         before = (old @tallies)[j]
@@ -255,7 +266,11 @@ fn Builder.settle(edit self, until: Instant) {
 
 // Reads a price such as "150.125" exactly. It's none if the text isn't a number, is too large to
 // hold, or has a digit other than 0 beyond the ninth decimal place.
-export fn read_price(text: [u8]) -> Amount? { Amount.read(try text.utf8()) }
+export fn read_price(text: [u8]) -> Amount? {
+  claim never panics
+
+  Amount.read(try text.utf8())
+}
 
 // Says why a quote was refused.
 export fn Refusal.message(self) -> Text { @reason }

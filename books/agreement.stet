@@ -185,6 +185,23 @@ pub proof fn tallies_stay(tallies: [Tally], a: Ledger, b: Ledger, from: Int, to:
   }
 }
 
+// A total never exceeds the time that it's for, so it can't overflow.
+pub proof fn tally_has_room(
+  tally: Tally,
+  surveys: [Survey],
+  ledger: Ledger,
+  start: Instant,
+  from: Instant,
+  to: Instant,
+) {
+  require start <= from <= to, surveys.size == ledger.rules.pairs.size
+  require every pair, survey in surveys { describes(survey, ledger, pair, from, to) }
+  require both_count(tally, ledger, start, from),
+    any currency in ledger.rules.currencies { tally.is_for(ledger.rules, currency) }
+
+  claim tally.has_room(surveys, to - from)
+}
+
 // Recording the stretch that comes next extends the totals to its end.
 pub proof fn tally_grows(
   before: Tally,

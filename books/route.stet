@@ -38,8 +38,19 @@ fn Leg.new(pair: Size, is_inverted: Bool, bank_count: Size) -> Leg {
   }
 }
 
+// The survey has the same banks, and adding it overflows no total.
+spec fn Leg.has_room(self, survey: Survey, length: Int) -> Bool {
+  @factor.average.time + length <= 1 << 60
+    and @left_out.size == survey.left_out.size
+    and every bank, more in survey.left_out {
+      @left_out[bank].stale + more.stale <= 1 << 60
+        and @left_out[bank].stray + more.stray <= 1 << 60
+    }
+}
+
 fn Leg.record(edit self, survey: Survey, partner: Survey, from: Instant, to: Instant) {
   proved require fills(survey.spans, from, to) and fills(partner.spans, from, to)
+  proved require @has_room(survey, to - from)
 
   claim @factor.average.time
     == old @factor.average.time + shared_time(survey.spans, partner.spans, from, to)
@@ -124,9 +135,16 @@ pub fn Route.cross(rules: Rules, currency: Str) -> Route? {
   }
 }
 
+pub spec fn Route.has_room(self, surveys: [Survey], length: Int) -> Bool {
+  every leg in @legs {
+    surveys.get(leg.pair) is some(survey) and leg.has_room(survey, length)
+  }
+}
+
 // Adds a stretch of time. `surveys` has an item for each of the rules' pairs.
 pub fn Route.record(edit self, surveys: [Survey], from: Instant, to: Instant) {
   proved require every survey in surveys { fills(survey.spans, from, to) }
+  proved require @has_room(surveys, to - from)
 
   claim @path() == old @path() and @is_after_recording(old self, surveys, from, to)
 

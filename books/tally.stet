@@ -74,9 +74,16 @@ spec fn has_recorded(
     and route.is_after_recording(earlier, surveys, from, to)
 }
 
+pub spec fn Tally.has_room(self, surveys: [Survey], length: Int) -> Bool {
+  opaque
+  (if @direct is some(route) { route.has_room(surveys, length) })
+    and (if @cross is some(route) { route.has_room(surveys, length) })
+}
+
 // Adds a stretch of time. `surveys` has an item for each of the rules' pairs.
 pub fn Tally.record(edit self, surveys: [Survey], from: Instant, to: Instant) {
   proved require every survey in surveys { fills(survey.spans, from, to) }
+  proved require @has_room(surveys, to - from)
 
   claim @is_after_recording(old self, surveys, from, to)
 

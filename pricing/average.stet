@@ -9,6 +9,8 @@ pub data Average { time: Length = 0, total: i128 = 0 }
   where 4 * i128(time) <= total <= 4_000_000_000_000_000_000 * i128(time)
 
 pub fn Average.add(edit self, other: Average) {
+  proved require @time + other.time <= 1 << 60
+
   claim @time == old @time + other.time and @total == old @total + other.total
 
   self = Average { time: @time + other.time, total: @total + other.total }
@@ -48,6 +50,8 @@ pub fn weigh(spans: [Span], partner: [Span], from: Instant, to: Instant) -> Aver
 
 // The number of microseconds at which both have a price.
 pub spec fn shared_time(spans: [Span], partner: [Span], from: Int, to: Int) -> Int {
+  claim 0 <= result <= max(to - from, 0)
+
   range_list(from, to)
     .count(now => price_at(spans, now) is not none and price_at(partner, now) is not none)
 }
