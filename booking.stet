@@ -76,6 +76,7 @@ pub type Builder {
     max(@settled, @period.start.micros()),
   )
   claim every method { @rules == old @rules and @settled >= old @settled }
+  claim every method { (old @taken).is_prefix_of(@taken) }
 
 spec fn Builder.ledger(self) -> Ledger { Ledger { rules: @rules, entries: @taken } }
 
