@@ -245,14 +245,7 @@ fn Builder.settle(edit self, until: Instant) {
       tally_has_room(tally, surveys, ledger, @period.start.micros(), from, until)
     }
 
-    for i, edit tally in @tallies {
-      invariant @tallies.size == old @tallies.size and every j, other in @tallies {
-        before = (old @tallies)[j]
-        if j < i { other.is_after_recording(before, surveys, from, until) } else { other == before }
-      }
-
-      tally.record(surveys, from, until)
-    }
+    for edit tally in @tallies { tally.record(surveys, from, until) }
 
     prove every i, tally in @tallies {
       both_count(tally, ledger, @period.start.micros(), until)

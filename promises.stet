@@ -23,10 +23,6 @@ pub proof fn no_rate_without_quotes(report: Report, ledger: Ledger, period: Peri
   } by {
     none_covered(ledger, pair, partner, from, to)
   }
-
-  prove every i, booking in report.bookings { booking.outcome is :too_thin } by {
-    unfold is_booking(booking, ledger, ledger.rules.currencies[i], from, to) 1
-  }
 }
 
 // `with_repeat` has all of the ledger's quotes and one more, at `place`, which says nothing new.

@@ -49,10 +49,6 @@ proof fn same_verdict(markets: [Market], ledger: Ledger, since: Instant, pair: I
 
   claim ledger.verdict(pair, now) == markets[pair].verdict_at(now)
 
-  prove every bank, history in markets[pair].banks {
-    history.mid_at(now) == ledger.mid(pair, bank, now)
-  }
-
   prove markets[pair].banks.map(history => history.mid_at(now)) == ledger.mids(pair, now)
 }
 
@@ -135,8 +131,6 @@ proof fn times_grow(ledger: Ledger, pair: Int, start: Int, from: Int, to: Int) {
           + ledger.time_as(standing, pair, bank, from, to)
     }
   }
-
-  prove range_list(start, to) == range_list(start, from) + range_list(from, to)
 }
 
 proof fn route_grows(
@@ -181,6 +175,8 @@ pub proof fn tallies_stay(tallies: [Tally], a: Ledger, b: Ledger, from: Int, to:
 
   prove every tally in tallies { both_count(tally, b, from, to) } by {
     if tally.direct is some(route) { route_stays(route, a, b, from, to) }
+
+    // The cross stays for the same reason.
     if tally.cross is some(route) { route_stays(route, a, b, from, to) }
   }
 }
@@ -271,7 +267,6 @@ proof fn evidence_is_right(
 
   prove every leg in route.legs { leg.left_out == times_left_out(ledger, leg.pair, from, to) }
   prove evidence.exclusions == exclusions(ledger, route.path(), from, to) by {
-    unfold exclusions(ledger, route.path(), from, to) 3
     unfold exclusions_of(ledger.rules, route.legs) 3
   }
 }

@@ -202,12 +202,7 @@ pub proof fn one_entry_more(entries: [Entry], place: Int, pair: Int, bank: Int, 
       and not (without is some(tick) and tick.at > entry.tick.at))
 
   earlier = entries[..entries.size - 1]
-  if place < earlier.size {
-    one_entry_more(earlier, place, pair, bank, now)
-    prove entries.without(place)[..earlier.size - 1] == earlier.without(place)
-  } else {
-    prove entries.without(place) == earlier
-  }
+  if place < earlier.size { one_entry_more(earlier, place, pair, bank, now) }
 }
 
 // If a bank has no quote after `then` and up to `now`, the same one is its latest at both.
@@ -234,10 +229,7 @@ pub proof fn none_covered(ledger: Ledger, pair: Int, partner: Int, from: Int, to
 
   if from < to {
     mids = ledger.mids(pair, to - 1)
-    prove every mid in mids { mid is none }
     prove mids.filter_map(mid => mid).size == 0
-    prove ledger.price(pair, to - 1) is none
     none_covered(ledger, pair, partner, from, to - 1)
-    one_more(ledger, pair, partner, from, to - 1)
   }
 }

@@ -197,10 +197,7 @@ proof fn same_along(
 
   claim time_on(a, path, from, to) == time_on(b, path, from, to)
   claim digits(a, path, currency, from, to) == digits(b, path, currency, from, to)
-  claim exclusions(a, path, from, to) == exclusions(b, path, from, to) by {
-    unfold exclusions(a, path, from, to) 3
-    unfold exclusions(b, path, from, to) 3
-  }
+  claim exclusions(a, path, from, to) == exclusions(b, path, from, to)
 
   only_mids_matter(a, b, path[0].pair, path[path.size - 1].pair, from, to)
   only_mids_matter(a, b, path[path.size - 1].pair, path[0].pair, from, to)

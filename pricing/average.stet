@@ -30,6 +30,10 @@ pub fn weigh(spans: [Span], partner: [Span], from: Instant, to: Instant) -> Aver
     decreases to - now
     invariant from <= now <= to and 0 <= i and 0 <= j
 
+    // Both spans hold `now`, so each pass moves time on.
+    invariant if now < to { i < spans.size and spans[i].from <= now < spans[i].to }
+    invariant if now < to { j < partner.size and partner[j].from <= now < partner[j].to }
+
     // The average so far is exact for the time before `now`.
     invariant average.time == shared_time(spans, partner, from, now)
     invariant average.total == shared_total(spans, partner, from, now)
@@ -79,14 +83,20 @@ proof fn spans_hold(
   require from <= now <= change
   require spans[i].from <= now and change <= spans[i].to
   require partner[j].from <= now and change <= partner[j].to
+  decreases change - now
 
   spec length = if spans[i].price is none or partner[j].price is none { 0 } else { change - now }
   claim shared_time(spans, partner, from, change) == shared_time(spans, partner, from, now) + length
   claim shared_total(spans, partner, from, change)
     == shared_total(spans, partner, from, now) + (spans[i].price else 0) * length
 
-  prove every later in now..change { price_at(spans, later) == spans[i].price }
-  prove every later in now..change { price_at(partner, later) == partner[j].price }
+  // Going a microsecond at a time is much quicker to prove than the whole stretch at once.
+  if now < change {
+    last = change - 1
+    prove price_at(spans, last) == spans[i].price and price_at(partner, last) == partner[j].price
+    spans_hold(spans, partner, i, j, from, now, last, to)
+    one_more_shared(spans, partner, from, last)
+  }
 }
 
 // Cutting time into more spans, as more frequent quotes do, doesn't change an average.

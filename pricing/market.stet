@@ -123,15 +123,12 @@ fn Market.next_change(self, now: Instant, limit: Instant) -> Instant {
 
   var change = limit
   for bank, history in @banks {
-    invariant now < change <= limit
     invariant every done in @banks[..bank] {
       every later in now..change { done.mid_at(later) == done.mid_at(now) }
     }
 
     change = history.next_change(now, change)
   }
-
-  prove every later in now..change { @verdict_at(later) == @verdict_at(now) }
 
   change
 }

@@ -97,10 +97,6 @@ proof fn rounds_as_named(quotient: Int, top: Int, bottom: Int, rounding: Roundin
   require top >= 0, bottom > 0, big.is_rounded_quotient(quotient, top, bottom, rounding.mode)
 
   claim quotient == round_once(top, bottom, rounding)
-
-  floor = top.floor_div(bottom)
-  prove floor * bottom <= top < (floor + 1) * bottom
-  prove quotient == floor or quotient == floor + 1
 }
 
 // The Median that stands for a price of exactly 1.
