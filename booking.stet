@@ -208,6 +208,10 @@ fn Builder.report(self) -> Report {
   }
 
   length = (@period.end - @period.start).micros()
+
+  // No microsecond was counted twice.
+  prove every tally in @tallies { tally.fits_in(length) }
+
   bookings = @tallies.map(tally => tally.booking(@rules, @min_coverage, length))
   prove every i, booking in bookings {
     is_booking(booking, @ledger(), @rules.currencies[i], @period.start.micros(), @settled)

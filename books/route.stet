@@ -205,6 +205,7 @@ pub spec fn Route.is_shown_by(
 
 pub fn Route.evidence(self, rules: Rules, period_length: Length) -> Evidence {
   require period_length > 0
+  proved require @covered() <= period_length
 
   claim @is_shown_by(result, rules, period_length)
 
@@ -225,6 +226,9 @@ pub fn Route.evidence(self, rules: Rules, period_length: Length) -> Evidence {
       })
     }
   }
+
+  // So the coverage is at most 100%, and fits.
+  prove @covered() * whole / period_length <= whole
 
   Evidence {
     pairs: @legs.map(leg => rules.pairs[leg.pair].name),

@@ -134,8 +134,15 @@ spec fn shows(evidence: Evidence?, route: Route?, rules: Rules, period_length: L
   evidence is some(shown) and found.is_shown_by(shown, rules, period_length)
 }
 
+// Neither route has covered more time than that.
+pub spec fn Tally.fits_in(self, length: Int) -> Bool {
+  (if @direct is some(route) { route.legs[0].factor.average.time <= length })
+    and (if @cross is some(route) { route.legs[0].factor.average.time <= length })
+}
+
 pub fn Tally.booking(self, rules: Rules, min_coverage: Share, period_length: Length) -> Booking {
   require min_coverage > 0, period_length > 0
+  proved require @fits_in(period_length)
 
   claim @is_shown_by(result, rules, min_coverage, period_length)
   claim follows_coverage(result, min_coverage, period_length)
