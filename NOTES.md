@@ -21,7 +21,8 @@ SPEC.md is a brief, so these were decided here. The accountants should confirm t
 - A period includes its start and not its end. The next may start later, but may not overlap it. For daily and monthly rates, use two builders.
 - A quote from before a period counts in it while it's fresh. A rate is never carried over.
 - A quote counts from its stamp, and not from when it arrived. Of two from one bank with the same pair and stamp, the last to arrive counts.
-- If the feed's clock goes back, a quote for time that has already been added up is refused as too late.
+- Repeating a price renews it, so a repeat can keep a bank fresh for longer. It adds nothing else.
+- If the feed's clock goes back, a quote for time that has already been added up is refused as too late. Any quote that's taken, even a repeat, can cause time to be added up.
 - A refused quote leaves the bank's earlier quote standing. A bid above the ask is refused, but any spread is taken.
 - Names match byte for byte, and a pair is taken only the way round that the rules list it.
 - A quote that's exactly `max_deviation` away isn't a stray, and exactly `min_coverage` is enough. Reported coverage is rounded down.
