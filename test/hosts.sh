@@ -26,3 +26,6 @@ test "$(grep -c '^1 USD has no rate' dist/quiet.out)" = 3
 
 build load
 dist/load
+
+build backlog
+dist/backlog
