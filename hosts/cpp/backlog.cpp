@@ -1,8 +1,10 @@
-// Tests that a backlog of quotes gives the same reports as a live feed, in about the same time.
+// Tests that the same quotes give the same rates as a live feed, in about the same time, however
+// they're batched and ordered, and whenever the periods are closed.
 #include <algorithm>
 #include <cstdio>
 #include <ctime>
 #include <numeric>
+#include <random>
 
 #include "booking.hpp"
 
@@ -13,7 +15,7 @@ using namespace std::chrono_literals;
 static const Time start{1'800'000'000s};
 static const Duration beat = 200ms, half_day = 12h;
 
-enum class Order { oldest_first, newest_first };
+enum class Order { oldest_first, newest_first, shuffled };
 
 // The quotes for each `batch` of time arrive together at its end. If `closes_late`, no period is
 // closed until all the quotes are in.
@@ -35,10 +37,12 @@ static Run run(Duration period_length, Delivery delivery) {
     }
   };
 
+  std::mt19937 rng(1);
   std::vector<std::int64_t> beats(delivery.batch / beat);
   for (Time now = start + delivery.batch; now <= start + half_day; now += delivery.batch) {
     std::iota(beats.begin(), beats.end(), (now - delivery.batch - start) / beat);
     if (delivery.order == Order::newest_first) std::reverse(beats.begin(), beats.end());
+    if (delivery.order == Order::shuffled) std::shuffle(beats.begin(), beats.end(), rng);
     for (const std::int64_t n : beats) {
       const Amount price{150'000'000'000 + n * n % 1'000'003};
       if (auto refusal = builder.push({"Aoba", "USD/JPY", price, price, start + n * beat}, now)) {
@@ -53,8 +57,7 @@ static Run run(Duration period_length, Delivery delivery) {
 }
 
 // Work that grows with the square of the backlog takes far more than ten times as long here.
-static bool keeps_up(Duration period_length, Delivery delivery) {
-  const Run live = run(period_length, {beat, Order::oldest_first, false});
+static bool keeps_up(const Run &live, Duration period_length, Delivery delivery) {
   const Run backlog = run(period_length, delivery);
   const bool is_same = backlog.rates == live.rates;
   if (is_same && backlog.cpu_seconds <= 10 * live.cpu_seconds) return true;
@@ -68,8 +71,17 @@ static bool keeps_up(Duration period_length, Delivery delivery) {
 
 int main() {
   int failures = 0;
-  failures += !keeps_up(1s, {beat, Order::oldest_first, true});
-  failures += !keeps_up(half_day, {half_day, Order::newest_first, false});
+  for (const Duration period_length : {Duration{1s}, half_day}) {
+    const Run live = run(period_length, {beat, Order::oldest_first, false});
+    for (const Duration batch : {beat, Duration{1min}, half_day}) {
+      for (const Order order : {Order::oldest_first, Order::newest_first, Order::shuffled}) {
+        for (const bool closes_late : {false, true}) {
+          failures += !keeps_up(live, period_length, {batch, order, closes_late});
+        }
+      }
+    }
+  }
+
   if (failures > 0) return 1;
   std::puts("Every backlog kept up.");
 }
