@@ -6,6 +6,7 @@
 
 part promises
 
+import sorted
 import ./books/agreement {
   all_count, booking_is_right, both_count, describes, remembers, survey_is_right, tallies_stay,
   tally_grows, tally_has_room,
@@ -113,7 +114,8 @@ export fn Builder.new(rules: Rules, period: Period) -> Builder fails BadRules | 
 // Takes in a quote. `now` is the time on the feed's own clock. It's needed because a bank's stamp
 // can't be trusted to move time on: one in the wrong time zone would end everyone's period.
 export fn Builder.push(edit self, quote: Quote, now: Moment) fails Refusal {
-  claim never panics
+  // A map can't count past 2^48 quotes, but memory would run out long before that.
+  claim never panics except [sorted.SortedMap.count_one_more]
   claim terminates
   claim succeeds
     == old (@rules.banks.any(name => name.bytes == quote.bank)
@@ -158,7 +160,7 @@ export fn Builder.push(edit self, quote: Quote, now: Moment) fails Refusal {
     max(@settled, @period.start.micros()),
   )
 
-  // Forgetting moves the quotes that are left, so a step is also at least as long as they span.
+  // A step is also at least `max_skew` long, which usually leaves room for a clock that goes back.
   until = min(earliest, @period.end.micros())
   if until - @settled >= max(settling_step.micros(), @max_skew) { @settle(until) }
 }

@@ -106,7 +106,7 @@ pub fn Rules.new_market(self, pair: Pair) -> Market fails BadRules {
     == (pair.max_age > 0s and 0 <= pair.max_deviation <= 100 and 1 <= pair.min_banks <= @banks.size)
 
   claim if succeeds { @has_limits(result, pair) }
-  claim if succeeds { result.banks.all(history => history.ticks.is_empty()) }
+  claim if succeeds { result.banks.all(history => history.ticks().is_empty()) }
 
   if pair.max_age <= 0s { reject("{pair.name} needs a max_age above 0") }
   if not 0 <= pair.max_deviation <= 100 {

@@ -1,20 +1,29 @@
 // One bank's recent quotes for one pair. However many there are, they give at most one mid at each
 // instant, which is why quoting more often gains a bank no weight.
 
+import sorted { SortedMap }
 import ./units { Instant, Length, Mid }
 
 pub data Tick { at: Instant, mid: Mid }
 
-pub type History { pub readonly max_age: Length, pub readonly ticks: List<Tick> = [] }
-  claim every j in 0..@ticks.size {
-    every i in 0..j { @ticks[i].at < @ticks[j].at }
+// `mids` has each quote under its stamp. A list would move all of a backlog for each quote that
+// came out of order, and for each period that was closed late.
+pub type History { pub readonly max_age: Length, pub readonly mids: SortedMap<Instant, Mid> }
+  claim @mids.is_valid()
+  claim every j in 0..@ticks().size {
+    every i in 0..j { @ticks()[i].at < @ticks()[j].at }
   }
 
-pub fn History.new(max_age: Length) -> History { History { max_age } }
+pub fn History.new(max_age: Length) -> History { History { max_age, mids: SortedMap.new() } }
+
+// The quotes, oldest first.
+pub spec fn History.ticks(self) -> [Tick] {
+  @mids.entries().map(entry => Tick { at: entry.key, mid: entry.value })
+}
 
 // The last quote that's stamped at or before `now`, whether or not it's still fresh.
 pub spec fn History.latest_at(self, now: Int) -> Tick? {
-  @ticks[try @ticks.find_last_where(tick => tick.at <= now)]
+  @ticks()[try @ticks().find_last_where(tick => tick.at <= now)]
 }
 
 // A new quote stands from its stamp until one with a later stamp does, and nothing else changes.
@@ -26,26 +35,34 @@ pub spec fn History.is_after_adding(self, before: History, tick: Tick) -> Bool {
   }
 }
 
+proof fn takes_over(after: History, before: History, tick: Tick) {
+  require after.max_age == before.max_age, after.ticks().has(tick)
+  require every other in before.ticks() { other.at == tick.at or after.ticks().has(other) }
+  require every other in after.ticks() { other == tick or before.ticks().has(other) }
+
+  claim after.is_after_adding(before, tick)
+}
+
 // Quotes may come in any order. One with the same stamp as an earlier one replaces it.
 pub fn History.add(edit self, tick: Tick) {
   claim @is_after_adding(old self, tick)
-  claim @ticks.has(tick)
-  claim every other in old @ticks { other.at == tick.at or @ticks.has(other) }
-  claim every other in @ticks { other == tick or (old @ticks).has(other) }
+  claim @ticks().has(tick)
+  claim every other in old @ticks() { other.at == tick.at or @ticks().has(other) }
+  claim every other in @ticks() { other == tick or (old @ticks()).has(other) }
 
-  count = @count_through(tick.at)
-  if count > 0 and @ticks[count - 1].at == tick.at {
-    @ticks[count - 1] = tick
-  } else {
-    @ticks.insert(count, tick)
-  }
+  _ = @mids.put(tick.at, tick.mid)
+  prove @ticks().has(tick)
+  prove every other in old @ticks() { other.at == tick.at or @ticks().has(other) }
+  prove every other in @ticks() { other == tick or (old @ticks()).has(other) }
+  proof takes_over(self, old self, tick)
 }
 
 // Returns the bank's latest mid as of `now`, if that's still fresh.
 pub fn History.mid_at(self, now: Instant) -> Mid? {
-  claim (result is not none) == @ticks.any(tick => tick.at <= now < tick.at + @max_age)
-  claim every tick in @ticks {
-    if tick.at <= now < tick.at + @max_age and not @ticks.any(other => tick.at < other.at <= now) {
+  claim (result is not none) == @ticks().any(tick => tick.at <= now < tick.at + @max_age)
+  claim every tick in @ticks() {
+    if tick.at <= now < tick.at + @max_age
+        and not @ticks().any(other => tick.at < other.at <= now) {
       result == tick.mid
     }
   }
@@ -53,7 +70,7 @@ pub fn History.mid_at(self, now: Instant) -> Mid? {
   claim result
     == if @latest_at(now) is some(tick) and now - tick.at < @max_age { tick.mid } else { none }
 
-  latest = try @ticks.get(@count_through(now) - 1)
+  latest = try @find_latest(now)
   if now - latest.at < @max_age { latest.mid } else { none }
 }
 
@@ -64,10 +81,9 @@ pub fn History.next_change(self, now: Instant, limit: Instant) -> Instant {
   claim now < result <= limit
   claim every later in now..result { @mid_at(later) == @mid_at(now) }
 
-  count = @count_through(now)
-  var change = limit
-  if @ticks.get(count) is some(next) { change = min(change, next.at) }
-  if @ticks.get(count - 1) is some(latest) and now - latest.at < @max_age {
+  var change = limit, to_come = @mids.iter().greater_than(now)
+  if to_come.next() is some(next) { change = min(change, next.key) }
+  if @find_latest(now) is some(latest) and now - latest.at < @max_age {
     change = min(change, latest.at + @max_age)
   }
 
@@ -85,16 +101,24 @@ pub fn History.forget_before(edit self, now: Instant) {
     if later >= now { @latest_at(later) == (old self).latest_at(later) }
   }
 
-  claim every i, tick in @ticks { i == 0 or tick.at > now }
+  claim every i, tick in @ticks() { i == 0 or tick.at > now }
 
-  count = @count_through(now)
-  if count > 1 { @ticks.remove_range(0, count - 1) }
+  // `remove_range` would visit all of a backlog's blocks each time.
+  latest = @find_latest(now) else return
+  while @mids.first() is some(first) and first.key < latest.at {
+    decreases @mids.size
+    invariant @mids.is_valid() and @mids.size <= old @mids.size
+    invariant @ticks() == (old @ticks())[old @mids.size - @mids.size..]
+    invariant @ticks().has(latest)
+
+    _ = @mids.pop_first()
+  }
 }
 
-// Returns how many quotes are stamped at or before `now`.
-fn History.count_through(self, now: Instant) -> Int {
-  claim 0 <= result <= @ticks.size
-  claim every i, tick in @ticks { (i < result) == (tick.at <= now) }
+fn History.find_latest(self, now: Instant) -> Tick? {
+  claim result == @latest_at(now)
 
-  @ticks.partition_point(tick => tick.at <= now)
+  var so_far = @mids.iter().at_most(now).descending()
+  entry = try so_far.next()
+  Tick { at: entry.key, mid: entry.value }
 }

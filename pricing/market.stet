@@ -24,7 +24,7 @@ pub fn Market.add(edit self, bank: Size, tick: Tick) {
   claim @quorum == old @quorum and @banks[bank].is_after_adding((old @banks)[bank], tick)
 
   // A bank's quotes only ever touch its own history.
-  claim @banks.size == old @banks.size and @banks[bank].ticks.has(tick)
+  claim @banks.size == old @banks.size and @banks[bank].ticks().has(tick)
   claim every other, history in @banks { other == bank or identical(history, (old @banks)[other]) }
 
   @banks[bank].add(tick)
@@ -35,7 +35,7 @@ pub fn Market.verdict_at(self, now: Instant) -> Verdict {
   claim result.standings.size == @banks.size
   claim every bank, history in @banks {
     (result.standings[bank] is :stale)
-      == not history.ticks.any(tick => tick.at <= now < tick.at + history.max_age)
+      == not history.ticks().any(tick => tick.at <= now < tick.at + history.max_age)
   }
 
   judge(@banks.map(history => history.mid_at(now)), @quorum)
@@ -109,7 +109,7 @@ pub fn Market.forget_before(edit self, now: Instant) {
   }
 
   claim every history in @banks {
-    every i, tick in history.ticks { i == 0 or tick.at > now }
+    every i, tick in history.ticks() { i == 0 or tick.at > now }
   }
 
   for edit history in @banks { history.forget_before(now) }
