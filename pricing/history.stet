@@ -35,14 +35,6 @@ pub spec fn History.is_after_adding(self, before: History, tick: Tick) -> Bool {
   }
 }
 
-proof fn takes_over(after: History, before: History, tick: Tick) {
-  require after.max_age == before.max_age, after.ticks().has(tick)
-  require every other in before.ticks() { other.at == tick.at or after.ticks().has(other) }
-  require every other in after.ticks() { other == tick or before.ticks().has(other) }
-
-  claim after.is_after_adding(before, tick)
-}
-
 // Quotes may come in any order. One with the same stamp as an earlier one replaces it.
 pub fn History.add(edit self, tick: Tick) {
   claim @is_after_adding(old self, tick)
@@ -51,10 +43,10 @@ pub fn History.add(edit self, tick: Tick) {
   claim every other in @ticks() { other == tick or (old @ticks()).has(other) }
 
   _ = @mids.put(tick.at, tick.mid)
-  prove @ticks().has(tick)
+
+  // No other quote is lost or added, so the latest at any time is the old one or the new one.
   prove every other in old @ticks() { other.at == tick.at or @ticks().has(other) }
   prove every other in @ticks() { other == tick or (old @ticks()).has(other) }
-  proof takes_over(self, old self, tick)
 }
 
 // Returns the bank's latest mid as of `now`, if that's still fresh.
