@@ -24,6 +24,18 @@ printf 'nonsense\n130000 130000 Aoba USD/JPY 150 150\n' | dist/feed 0 60 > dist/
 echo "line 1: that isn't a quote" | diff - dist/quiet.err
 test "$(grep -c '^1 USD has no rate' dist/quiet.out)" = 3
 
+# Prints the start of what the feed reports, so that a runaway one can't fill the disk.
+reports() { dist/feed 1799283300 60 2> /dev/null | head -n 100; }
+
+# A crash left just the first digit of line 12, and the log went on after a restart.
+sed 12,13d hosts/cpp/sample.log | reports > dist/expected.out
+{ head -n 11 hosts/cpp/sample.log; printf 1; tail -n +13 hosts/cpp/sample.log; } | reports | cmp dist/expected.out -
+
+# A crash took the last digit of the last price, which was 150.59.
+printf '0 0 Aoba USD/JPY 150 150\n0 0 Botan USD/JPY 150.10 150.5' | dist/feed 0 10 > dist/cut.out 2> dist/cut.err
+grep -q '^1 USD has no rate' dist/cut.out
+echo "line 2: the line is cut short" | diff - dist/cut.err
+
 build load
 dist/load
 
