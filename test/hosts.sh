@@ -27,9 +27,33 @@ test "$(grep -c '^1 USD has no rate' dist/quiet.out)" = 3
 # Prints the start of what the feed reports, so that a runaway one can't fill the disk.
 reports() { dist/feed 1799283300 60 2> /dev/null | head -n 100; }
 
-# A crash left just the first digit of line 12, and the log went on after a restart.
-sed 12,13d hosts/cpp/sample.log | reports > dist/expected.out
-{ head -n 11 hosts/cpp/sample.log; printf 1; tail -n +13 hosts/cpp/sample.log; } | reports | cmp dist/expected.out -
+failures=0
+fail() { echo "The reports changed: $1"; failures=$((failures + 1)); }
+
+# Wherever a crash cuts a line, it counts for nothing. Nor does the line that a restart joins to it.
+log=hosts/cpp/sample.log
+for n in 2 12 24; do
+  line=$(sed -n "${n}p" $log)
+  head -n $((n - 1)) $log | reports > dist/ended.out
+  sed "$n,$((n + 1))d" $log | reports > dist/restarted.out
+  for size in $(seq ${#line}); do
+    { head -n $((n - 1)) $log; printf %s "$line" | head -c "$size"; } > dist/torn.log
+    reports < dist/torn.log | cmp -s dist/ended.out - || fail "the log ends $size bytes into line $n"
+    tail -n +$((n + 1)) $log >> dist/torn.log
+    reports < dist/torn.log | cmp -s dist/restarted.out - || fail "the log goes on $size bytes into line $n"
+  done
+done
+
+# A quote that's refused changes no report, whatever the reason, and whenever it says it arrived.
+for time in 0 1799283362000 253402300000000; do
+  for quote in "$time Daiko USD/JPY 150 150" "$time Aoba JPY/USD 150 150" "$time Aoba USD/JPY 0 150" \
+    "$time Aoba USD/JPY 151 150" "1799283320000 Aoba USD/JPY 150 150"; do
+    { head -n 11 $log; echo "$time $quote"; tail -n +12 $log; } | reports | cmp -s hosts/cpp/sample.out - ||
+      fail "the log has $time $quote"
+  done
+done
+
+test $failures = 0
 
 # A crash took the last digit of the last price, which was 150.59.
 printf '0 0 Aoba USD/JPY 150 150\n0 0 Botan USD/JPY 150.10 150.5' | dist/feed 0 10 > dist/cut.out 2> dist/cut.err
