@@ -29,4 +29,5 @@ SPEC.md is a brief, so these were decided here. The accountants should confirm t
 - If the banks split evenly into two distant camps, all of them are strays.
 - A bank that has never quoted a pair is reported as stale. Exclusions cover the whole period, on both routes, whichever was used.
 - A rate that rounds to zero or to more than a billion is reported as `out_of_range`, and the other route isn't tried.
+- feed.cpp skips, with a warning, a line that's unreadable, refused or has no newline. Such a line doesn't move its time on. It takes the log's end to mean that the banks went silent, and reports on the period that the log ends in.
 - Rules are refused if they list the home currency among those to book, or a currency that no pairs lead home from.

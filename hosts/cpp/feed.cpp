@@ -3,7 +3,7 @@
 //     feed START_SECONDS PERIOD_SECONDS < LOG
 //
 // Each line is `RECEIVED_MS STAMP_MS BANK PAIR BID ASK`, and times count from 1970 in UTC. It prints
-// a report for each period, up to the one in which the log ends.
+// a report for each period, up to the one in which the last good quote was received.
 #include <algorithm>
 #include <cstdio>
 #include <iostream>
@@ -94,6 +94,13 @@ static void replay(Time start, Duration length) {
   Time latest = start;
   for (std::string line; std::getline(std::cin, line);) {
     line_number++;
+
+    // A crash may have taken the last digits of the price along with the newline.
+    if (std::cin.eof()) {
+      skip("the line is cut short");
+      break;
+    }
+
     std::string received_ms, stamp_ms, bank, pair, bid_text, ask_text, extra;
     std::istringstream(line) >> received_ms >> stamp_ms >> bank >> pair >> bid_text >> ask_text >> extra;
     const auto received = read_duration(received_ms, 1ms), stamp = read_duration(stamp_ms, 1ms);
@@ -104,9 +111,14 @@ static void replay(Time start, Duration length) {
     }
 
     const Time now{*received};
+    if (auto refusal = builder.push({bank, pair, *bid, *ask, Time{*stamp}}, now)) {
+      skip(message(*refusal));
+      continue;
+    }
+
+    // Closing can't be undone, so time moves on only for a line whose stamp bears it out.
     latest = std::max(latest, now);
     while (now >= period.end + rules.max_skew) close();
-    if (auto refusal = builder.push({bank, pair, *bid, *ask, Time{*stamp}}, now)) skip(message(*refusal));
   }
 
   while (period.start <= latest) close();
