@@ -60,6 +60,23 @@ printf '0 0 Aoba USD/JPY 150 150\n0 0 Botan USD/JPY 150.10 150.5' | dist/feed 0 
 grep -q '^1 USD has no rate' dist/cut.out
 echo "line 2: the line is cut short" | diff - dist/cut.err
 
+# A feed that can't finish says why, and exits with 1.
+gives_up() {
+  why=$1
+  shift
+  status=0
+  dist/feed "$@" 2> dist/gave_up.err || status=$?
+  test "$status $(tail -n 1 dist/gave_up.err)" = "1 feed: $why" || { echo "It didn't say: $why" >&2; exit 1; }
+}
+
+gives_up "can't write a report" 1799283300 60 < $log >&-
+if [ -e /dev/full ]; then gives_up "can't write a report" 1799283300 60 < $log > /dev/full; fi
+gives_up "a time is out of range" 253402300800 253402300800 < /dev/null
+
+# A log that can't be read isn't one in which the banks went silent.
+gives_up "can't read the log" 1799283300 60 < hosts > dist/unread.out
+test ! -s dist/unread.out
+
 build load
 dist/load
 
