@@ -3,7 +3,8 @@
 //     feed START_SECONDS PERIOD_SECONDS < LOG
 //
 // Each line is `RECEIVED_MS STAMP_MS BANK PAIR BID ASK`, and times count from 1970 in UTC. It prints
-// a report for each period, up to the one in which the last good quote was received.
+// a report for each period, up to the one in which the last good quote was received. It
+// exits with 1 if it can't read the log or write a report.
 #include <algorithm>
 #include <cstdio>
 #include <iostream>
@@ -83,6 +84,7 @@ static void replay(Time start, Duration length) {
   const auto close = [&] {
     const Period next{period.end, period.end + length};
     print(builder.close(period.end + rules.max_skew, next), rules);
+    if (std::fflush(stdout) != 0 || std::ferror(stdout)) throw std::runtime_error("can't write a report");
     period = next;
   };
 
@@ -121,6 +123,7 @@ static void replay(Time start, Duration length) {
     while (now >= period.end + rules.max_skew) close();
   }
 
+  if (std::cin.bad() || std::ferror(stdin)) throw std::runtime_error("can't read the log");
   while (period.start <= latest) close();
 }
 
@@ -132,5 +135,10 @@ int main(int argc, char **argv) {
     return 2;
   }
 
-  replay(Time{*start}, *length);
+  try {
+    replay(Time{*start}, *length);
+  } catch (const std::exception &error) {
+    std::fprintf(stderr, "feed: %s\n", error.what());
+    return 1;
+  }
 }
