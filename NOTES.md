@@ -7,11 +7,16 @@ SPEC.md is a brief, so these were decided here. The accountants should confirm t
 - **What is the "middle value"?** The median of the banks' mids, where a mid is halfway between bid and ask. With an even number of banks, it's halfway between the middle two.
 - **Is a cross the average of the products, or the product of the averages?** The product of the two legs' exact averages, each taken over just the time when both had a price. In the same way, a pair that's quoted the other way round, such as JPY/KRW, is averaged as quoted and then inverted.
 - **May a period mix direct and crossed prices?** No. It takes one route as a whole, so that a rate has one explanation.
+- **Should a very wide spread be refused?** Any spread is taken. With `min_banks` of 1, a lone quote of 0.0001 to 150.02 books the dollar at 75.01, and nothing in the report looks wrong. The alternative is a limit on each pair's spread.
+- **Should `min_banks` have to be a majority of the banks?** It needn't be. With five banks and `min_banks` of 2, if two are stale and two quote 15, the dollar is booked at 15, and the bank that quotes 150 is the stray. Requiring a majority would give no rate there, and more often elsewhere.
+- **Should a `via` that no pair has be refused?** It's accepted if every currency has a direct pair. So "usd" for "USD", or a `via` that's left empty, turns off every cross, and a thin period gets no rate. Refusing it would take away the only way to ask for no crosses.
+- **What if the feed's clock is wrong?** It's trusted. One quote whose stamp and `now` are both two hours ahead gets the next two hours of good quotes refused, and the day can still get a rate from the rest. The alternative is a limit on how far `now` may jump, which would have to allow for weekends.
+- **Must a replay match even if the clock went back?** It may not: a late quote that was taken live can be refused by a replay that closes the period sooner, which changes the rate. The alternative is to refuse any quote that's more than `max_skew` behind the highest `now` so far, and log only those that are taken. That would refuse more quotes from threads.
 
 ## Rules that must always hold
 1. A bank gains no extra weight by quoting more often.
 2. A stale or stray quote is left out of the price, and the report says whose it was.
-3. A minority of banks can't drag the price away from the others.
+3. A minority of the banks that are fresh can't drag the price more than `max_deviation` from the others.
 4. Each price counts for exactly as long as it stood in the period.
 5. A rate is exact until it's rounded, and it's rounded once.
 6. A period with too little fresh coverage has no rate, and the dollar is used only when direct quotes are too thin.
