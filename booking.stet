@@ -39,6 +39,8 @@ pub table Refusal | reason: Str {
   bid_above_ask   | "the bid is above the ask"
   too_late        | "the stamp is too far behind the feed's clock"
   too_early       | "the stamp is too far ahead of the feed's clock"
+  // This is checked before the stamp. It's listed last so that the others keep their numbers in C.
+  too_wide        | "the spread is too wide"
 }
 
 pub table BadPeriod | reason: Str {
@@ -91,6 +93,17 @@ spec fn is_entry_for(entry: Entry, quote: Quote, rules: Rules) -> Bool {
     and entry.tick.mid == quote.bid.units + quote.ask.units
 }
 
+// The quote's ask less its bid is more than its pair's limit, as a share of its mid.
+spec fn is_wider_than_limit(quote: Quote, rules: Rules) -> Bool {
+  spread = quote.ask.units - quote.bid.units
+  twice_mid = quote.ask.units + quote.bid.units
+  any pair in rules.pairs {
+    pair.name.bytes == quote.pair
+      and pair.max_spread is some(limit)
+      and 20_000 * spread > twice_mid * limit.units
+  }
+}
+
 // Makes a builder for its first period. Quotes may be pushed before that starts.
 export fn Builder.new(rules: Rules, period: Period) -> Builder fails BadRules | BadPeriod {
   claim never panics
@@ -121,6 +134,7 @@ export fn Builder.push(edit self, quote: Quote, now: Moment) fails Refusal {
     == old (@rules.banks.any(name => name.bytes == quote.bank)
       and @rules.pairs.any(pair => pair.name.bytes == quote.pair)
       and 0 < quote.bid <= quote.ask <= 1_000_000_000
+      and not is_wider_than_limit(quote, @rules)
       and (quote.stamp_micros - now.micros()).abs() <= @max_skew
       and @settled <= quote.stamp_micros <= 1 << 59)
 
@@ -140,6 +154,7 @@ export fn Builder.push(edit self, quote: Quote, now: Moment) fails Refusal {
     @rules.pairs.find_where(pair => pair.name.bytes == quote.pair) else fail Refusal.unknown_pair
   if not (0 < quote.bid <= max_amount and 0 < quote.ask <= max_amount) { fail Refusal.bad_price }
   if quote.bid > quote.ask { fail Refusal.bid_above_ask }
+  if @rules.pairs[pair].is_too_wide(quote.bid, quote.ask) { fail Refusal.too_wide }
 
   // The second test only matters if the feed's clock has gone back.
   earliest = now.micros() - @max_skew

@@ -4,7 +4,7 @@
 import /pricing/consensus { Quorum }
 import /pricing/market { Market }
 import /pricing/rate { Format, Rounding }
-import /pricing/units { Length, Percent, Share }
+import /pricing/units { Amount, Length, Percent, Share, max_amount, whole }
 
 pub data Rules {
   // The currency that the books are kept in, such as "JPY".
@@ -32,6 +32,19 @@ pub data Pair {
   max_deviation: Percent,
   // The pair has a price only while this many banks are neither stale nor stray.
   min_banks: Int,
+  // A quote is refused if its ask less its bid is more than this share of its mid. With none, any
+  // spread is taken.
+  max_spread: Percent? = none,
+}
+
+// A spread that's exactly the limit isn't too wide.
+pub fn Pair.is_too_wide(self, bid: Amount, ask: Amount) -> Bool {
+  require 0 < bid <= ask <= max_amount
+
+  limit = @max_spread else return false
+
+  // The spread is doubled, since the sum of the two sides is twice the mid.
+  i128(2 * (ask.units - bid.units)) * whole > i128(bid.units + ask.units) * limit.units
 }
 
 // A currency's rate is the price of `per` units of it, to `places` decimal places.
@@ -103,7 +116,10 @@ pub fn Rules.checked_skew(self) -> Length fails BadRules {
 
 pub fn Rules.new_market(self, pair: Pair) -> Market fails BadRules {
   claim succeeds
-    == (pair.max_age > 0s and 0 <= pair.max_deviation <= 100 and 1 <= pair.min_banks <= @banks.size)
+    == (pair.max_age > 0s
+      and 0 <= pair.max_deviation <= 100
+      and 1 <= pair.min_banks <= @banks.size
+      and (if pair.max_spread is some(limit) { 0 <= limit <= 100 }))
 
   claim if succeeds { @has_limits(result, pair) }
   claim if succeeds { result.banks.all(history => history.ticks().is_empty()) }
@@ -115,6 +131,10 @@ pub fn Rules.new_market(self, pair: Pair) -> Market fails BadRules {
 
   if not 1 <= pair.min_banks <= @banks.size {
     reject("{pair.name} needs a min_banks from 1 to the number of banks")
+  }
+
+  if pair.max_spread is some(limit) and not 0 <= limit <= 100 {
+    reject("{pair.name} needs a max_spread from 0 to 100")
   }
 
   quorum = Quorum { min_banks: pair.min_banks, max_deviation: pair.max_deviation }

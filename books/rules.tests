@@ -35,6 +35,8 @@ test "a pair's limits have to make sense" {
     Pair { ..good, max_deviation: 100.01 },
     Pair { ..good, min_banks: 0 },
     Pair { ..good, min_banks: 4 },
+    Pair { ..good, max_spread: -0.01 },
+    Pair { ..good, max_spread: 100.01 },
   )
 
   expect tokyo_rules().new_market(bad) fails BadRules { .. }

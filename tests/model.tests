@@ -63,6 +63,12 @@ fn middle(values: [Fraction]) -> Fraction {
 // A quote as the feed logs it.
 data Logged { bank: Text, pair: Text, bid: Amount, ask: Amount, stamp: Moment }
 
+fn is_too_wide(rules: Rules, quote: Logged) -> Bool {
+  limit = rules.pairs.first_where(pair => pair.name == quote.pair)?.max_spread else return false
+  mid = ratio(quote.bid.units + quote.ask.units, 2)
+  mid.times(ratio(limit.units, 10_000)).is_below(ratio(quote.ask.units - quote.bid.units, 1))
+}
+
 // One pair at one beat.
 data Snapshot { price: Fraction?, stale: List<Text>, stray: List<Text> }
 
@@ -214,6 +220,7 @@ fn random_rules(edit rng: random.Rng, beat: Duration) -> Rules {
       max_age: beat * rng.between(1, 16),
       max_deviation: Percent.units(10 * rng.below(8)),
       min_banks: rng.between(1, if rng.chance(0.7) { min(bank_count, 3) } else { bank_count }),
+      max_spread: if rng.chance(0.5) { none } else { Percent.units(10 * rng.below(20)) },
     }),
     currencies: ["USD", "EUR", "KRW", "JPY"].filter(code => code != home).map(code => Currency {
       code: Text(code),
@@ -230,13 +237,15 @@ fn random_rules(edit rng: random.Rng, beat: Duration) -> Rules {
   }
 }
 
-// Prices are mostly on a coarse grid, so that there are ties. Some stamps are too far from `now`.
+// Prices are mostly on a coarse grid, so that there are ties. Some spreads are near the limits, and
+// some stamps are too far from `now`.
 fn random_quote(edit rng: random.Rng, rules: Rules, now: Moment, beat: Duration) -> Logged {
   (pair, usual) = usual_prices[rng.below(usual_prices.size)]
   bid = Amount.units(
     usual.units / 1000 * if rng.chance(0.1) { 1100 } else { rng.between(997, 1003) }
   )
-  spread = Amount.units(if rng.chance(0.5) { 0 } else { rng.below(100_000) })
+  widest = if rng.chance(0.2) { usual.units / 50 } else { 100_000 }
+  spread = Amount.units(if rng.chance(0.5) { 0 } else { rng.below(widest) })
   reach = rules.max_skew / beat + 1
   stamp = now + beat * rng.between(-reach, reach)
   Logged { bank: rules.banks[rng.below(rules.banks.size)], pair, bid, ask: bid + spread, stamp }
@@ -260,7 +269,8 @@ fn run_against_model(seed: Int) -> List<Outcome> {
       for _ in 0..rng.below(3 * rules.banks.size) {
         quote = random_quote(edit rng, rules, now, beat)
         is_taken = push(edit builder, quote, now)
-        expect is_taken == ((quote.stamp - now).abs() <= rules.max_skew)
+        is_timely = (quote.stamp - now).abs() <= rules.max_skew
+        expect is_taken == (is_timely and not is_too_wide(rules, quote))
         if is_taken { log.push(quote) }
       }
 

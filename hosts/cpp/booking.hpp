@@ -34,7 +34,14 @@ enum class Rounding {
   up = booking_Rounding_up,
 };
 
-struct Pair { std::string name; Duration max_age; Percent max_deviation; int min_banks; };
+struct Pair {
+  std::string name;
+  Duration max_age;
+  Percent max_deviation;
+  int min_banks;
+  std::optional<Percent> max_spread = std::nullopt;
+};
+
 struct Currency { std::string code; std::int64_t per; int places; };
 
 struct Rules {
@@ -57,6 +64,7 @@ enum class Refusal {
   bid_above_ask = booking_Refusal_bid_above_ask,
   too_late = booking_Refusal_too_late,
   too_early = booking_Refusal_too_early,
+  too_wide = booking_Refusal_too_wide,
 };
 
 enum class Outcome {
@@ -166,8 +174,10 @@ class Builder {
     std::vector<booking_Currency> currencies;
     for (const std::string &bank : rules.banks) banks.push_back(lend(bank));
     for (const Pair &pair : rules.pairs) {
-      pairs.push_back(
-          {lend(pair.name), pair.max_age.count(), pair.max_deviation.hundredths, pair.min_banks});
+      booking_Decimal2OrNone max_spread{};
+      if (pair.max_spread) max_spread = {true, pair.max_spread->hundredths};
+      pairs.push_back({lend(pair.name), pair.max_age.count(), pair.max_deviation.hundredths,
+                       pair.min_banks, max_spread});
     }
     for (const Currency &currency : rules.currencies) {
       currencies.push_back({lend(currency.code), currency.per, currency.places});

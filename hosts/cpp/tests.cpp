@@ -139,6 +139,30 @@ static void test_each_pairs_max_deviation_arrives() {
   for (const int i : {0, 1}) EXPECT(report.bookings[i].direct->exclusions.at(0).stray == 60s - 7us);
 }
 
+static void test_each_pairs_max_spread_arrives() {
+  Rules rules = sample_rules();
+  rules.pairs[0].max_spread = Percent{37};
+  rules.pairs[1].max_spread = Percent{0};
+  rules.pairs[2].max_spread = Percent{100'00};
+  Builder builder(rules, first_minute);
+  const auto push = [&](const char *pair, const char *bid, const char *ask) {
+    return builder.push({"Aoba", pair, read_price(bid).value(), read_price(ask).value(), start}, start);
+  };
+  EXPECT(!push("USD/JPY", "199.63", "200.37") && push("USD/JPY", "199.63", "200.370000001") == Refusal::too_wide);
+  EXPECT(!push("EUR/JPY", "150", "150") && push("EUR/JPY", "150", "150.000000001") == Refusal::too_wide);
+  EXPECT(!push("EUR/USD", "1", "3") && push("EUR/USD", "1", "3.000000001") == Refusal::too_wide);
+  EXPECT(!push("GBP/JPY", "0.000000001", "1000000000"));
+  EXPECT(message(Refusal::too_wide) == "the spread is too wide");
+
+  for (const std::int64_t hundredths : {INT64_MIN, INT64_C(-1), INT64_C(10001), INT64_MAX}) {
+    rules.pairs[3].max_spread = Percent{hundredths};
+    EXPECT(complaint([&] { Builder(rules, first_minute); }) == "GBP/JPY needs a max_spread from 0 to 100");
+  }
+}
+
+// A caller may have logged a refusal by its number.
+static_assert(static_cast<int>(Refusal::too_late) == 4 && static_cast<int>(Refusal::too_early) == 5);
+
 static void test_max_skew_and_the_clock_arrive() {
   Rules rules = sample_rules();
   const Duration skew = rules.max_skew = 3'000'007us;
@@ -242,6 +266,7 @@ int main() {
   test_min_coverage_and_max_age_arrive();
   test_min_banks_arrives();
   test_each_pairs_max_deviation_arrives();
+  test_each_pairs_max_spread_arrives();
   test_max_skew_and_the_clock_arrive();
   test_currencies_and_prices_arrive();
   test_garbage_from_a_bank_is_refused();
