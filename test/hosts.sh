@@ -19,6 +19,17 @@ dist/feed 1799283300 60 < hosts/cpp/sample.log > dist/sample.out 2> dist/sample.
 diff hosts/cpp/sample.out dist/sample.out
 echo "line 11: the stamp is too far ahead of the feed's clock" | diff - dist/sample.err
 
+# A placeholder is refused with a warning, and changes no report.
+{ cat hosts/cpp/sample.log; echo "1799283346040 1799283346000 Aoba USD/JPY 0.0001 150.02"; } |
+  dist/feed 1799283300 60 > dist/wide.out 2> dist/wide.err
+diff hosts/cpp/sample.out dist/wide.out
+{ cat dist/sample.err; echo "line 26: the spread is too wide"; } | diff - dist/wide.err
+
+# The feed's limit is exactly 1%.
+printf '0 0 Aoba USD/THB 149.25 150.75\n0 0 Aoba USD/THB 149.25 150.750000001\n' |
+  dist/feed 0 60 > /dev/null 2> dist/limit.err
+echo "line 2: the spread is too wide" | diff - dist/limit.err
+
 # A line that can't be read is skipped, and each period up to the last quote gets a report.
 printf 'nonsense\n130000 130000 Aoba USD/JPY 150 150\n' | dist/feed 0 60 > dist/quiet.out 2> dist/quiet.err
 echo "line 1: that isn't a quote" | diff - dist/quiet.err
@@ -47,7 +58,7 @@ done
 # A quote that's refused changes no report, whatever the reason, and whenever it says it arrived.
 for time in 0 1799283362000 253402300000000; do
   for quote in "$time Daiko USD/JPY 150 150" "$time Aoba JPY/USD 150 150" "$time Aoba USD/JPY 0 150" \
-    "$time Aoba USD/JPY 151 150" "1799283320000 Aoba USD/JPY 150 150"; do
+    "$time Aoba USD/JPY 151 150" "$time Aoba USD/JPY 100 150" "1799283320000 Aoba USD/JPY 150 150"; do
     { head -n 11 $log; echo "$time $quote"; tail -n +12 $log; } | reports | cmp -s hosts/cpp/sample.out - ||
       fail "the log has $time $quote"
   done
