@@ -12,6 +12,7 @@ import ./books/agreement {
   tally_grows, tally_has_room,
 }
 import ./books/ledger { Entry, Ledger, none_covered, one_entry_more, still_latest }
+import ./books/path { step }
 import ./books/report { Period, Report }
 import ./books/rules { BadRules, Rules, all_differ }
 import ./books/statement { is_booking, is_report, same_report }
@@ -67,6 +68,7 @@ pub type Builder {
   taken: ProofOnly<List<Entry>> = proof_only([]),
 } where min_coverage > 0 and period.start < period.end and settled <= period.end.micros()
   claim all_differ(@rules.banks) and all_differ(@rules.pairs.map(pair => pair.name))
+  claim @rules.via == @rules.home or step(@rules, @rules.via, @rules.home) is not none
   claim @min_coverage == @rules.min_coverage and @max_skew == @rules.max_skew.micros()
   // The markets stand for the unsettled time, and the tallies for the period's settled time.
   claim remembers(@markets, @ledger(), @settled)
@@ -112,6 +114,7 @@ export fn Builder.new(rules: Rules, period: Period) -> Builder fails BadRules | 
   claim if succeeds { result.taken.size == 0 and result.settled == -(1 << 59) }
 
   rules.check_names()
+  rules.check_via()
   if period.start >= period.end { fail BadPeriod.empty }
 
   Builder {

@@ -1,6 +1,7 @@
 // The accountants' policy, which the caller gives once. No field has a range in its type, because a
 // value out of range would stop a call from C, where a failure can say what to mend.
 
+import ./path { step }
 import /pricing/consensus { Quorum }
 import /pricing/market { Market }
 import /pricing/rate { Format, Rounding }
@@ -9,7 +10,8 @@ import /pricing/units { Amount, Length, Percent, Share, max_amount, whole }
 pub data Rules {
   // The currency that the books are kept in, such as "JPY".
   home: Text,
-  // The currency to go through when direct quotes are too thin, such as "USD".
+  // The currency to go through when direct quotes are too thin, such as "USD". A pair has to join
+  // it to `home`. For no crosses, set it to `home`.
   via: Text,
   banks: List<Text>,
   pairs: List<Pair>,
@@ -96,6 +98,16 @@ fn find_repeat(names: [Text]) -> Text? {
   }
 
   none
+}
+
+// Every cross ends with the pair that joins `via` and `home`, so without it they'd all be off.
+pub fn Rules.check_via(self) fails BadRules {
+  claim succeeds == (@via == @home or step(self, @via, @home) is not none)
+
+  is_joined = @pairs.any(pair => pair.name == "{@via}/{@home}" or pair.name == "{@home}/{@via}")
+  if @via != @home and not is_joined {
+    reject("via is \"{@via}\", but no pair joins that to {@home}")
+  }
 }
 
 pub fn Rules.checked_coverage(self) -> Share fails BadRules {

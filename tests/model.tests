@@ -165,7 +165,7 @@ fn expect_as_modeled(
   currency: Currency,
 ) {
   direct = attempt(rules, log, period, beat, [currency.code, rules.home])
-  cross = if currency.code == rules.via {
+  cross = if currency.code == rules.via or rules.via == rules.home {
     none
   } else {
     attempt(rules, log, period, beat, [currency.code, rules.via, rules.home])
@@ -199,13 +199,14 @@ const usual_prices: List<(Text, Amount)> = [
   ("USD/KRW", 1370),
 ]
 
-// Each is a home currency, and one to go through.
+// Each is a home currency, and one to go through. The last asks for no crosses.
 const houses: List<(Text, Text)> = [
   ("JPY", "USD"),
   ("JPY", "EUR"),
   ("USD", "JPY"),
   ("EUR", "JPY"),
   ("KRW", "USD"),
+  ("JPY", "JPY"),
 ]
 
 fn random_rules(edit rng: random.Rng, beat: Duration) -> Rules {

@@ -216,6 +216,10 @@ static void test_garbage_from_a_bank_is_refused() {
 static void test_a_callers_mistake_throws() {
   Rules rules = sample_rules();
   EXPECT(complaint([&] { Builder(rules, {start, start}); }) == "a period has to end after it starts");
+  rules.via = "";
+  EXPECT(complaint([&] { Builder(rules, first_minute); }) == "via is \"\", but no pair joins that to JPY");
+  rules.via = "JPY";
+  EXPECT(complaint([&] { Builder(rules, first_minute); }) == "");
   rules.banks.push_back("Aoba");
   EXPECT(complaint([&] { Builder(rules, first_minute); }) == "the bank Aoba is listed twice");
   rules.banks.back() = "\x90\xe7\x92\xb9";  // Shift JIS
