@@ -6,7 +6,6 @@
 
 part promises
 
-import sorted
 import ./books/agreement {
   all_count, booking_is_right, both_count, describes, remembers, survey_is_right, tallies_stay,
   tally_grows, tally_has_room,
@@ -17,8 +16,8 @@ import ./books/report { Period, Report }
 import ./books/rules { BadRules, Rules, all_differ }
 import ./books/statement { is_booking, is_report, same_report }
 import ./books/tally { Tally, follows_coverage }
-import ./pricing/history { Tick }
 import ./pricing/market { Market }
+import ./pricing/tape { Tick }
 import ./pricing/units { Amount, Instant, Length, Share, max_amount }
 
 // A quote comes from outside, so its fields take any value, and a bad one is refused. Text that
@@ -130,8 +129,7 @@ export fn Builder.new(rules: Rules, period: Period) -> Builder fails BadRules | 
 // Takes in a quote. `now` is the time on the feed's own clock. It's needed because a bank's stamp
 // can't be trusted to move time on: one in the wrong time zone would end everyone's period.
 export fn Builder.push(edit self, quote: Quote, now: Moment) fails Refusal {
-  // A map can't count past 2^48 quotes, but memory would run out long before that.
-  claim never panics except [sorted.SortedMap.count_one_more]
+  claim never panics
   claim terminates
   claim succeeds
     == old (@rules.banks.any(name => name.bytes == quote.bank)

@@ -211,7 +211,7 @@ test "old quotes are forgotten, before a period and during it" {
   var builder = Builder.new(tokyo_rules(), seconds(500, 1000))
   for second in 0..1000 {
     builder.quote("Aoba", "USD/JPY", 150, second)
-    expect builder.markets[0].banks[0].mids.size <= 5
+    expect builder.markets[0].banks[0].tape.blocks.sum(block => block.ticks.size) <= 5
   }
 }
 

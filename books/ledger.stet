@@ -3,7 +3,7 @@
 
 import ./rules { Rules }
 import /pricing/consensus { Quorum, Standing, Verdict, judge }
-import /pricing/history { Tick }
+import /pricing/tape { Tick }
 import /pricing/units { Median, Mid }
 
 // A quote that was taken. `pair` and `bank` are places in the rules' lists.

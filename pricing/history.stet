@@ -1,25 +1,18 @@
 // One bank's recent quotes for one pair. However many there are, they give at most one mid at each
 // instant, which is why quoting more often gains a bank no weight.
 
-import sorted { SortedMap }
+import ./tape { Tape, Tick }
 import ./units { Instant, Length, Mid }
 
-pub data Tick { at: Instant, mid: Mid }
-
-// `mids` has each quote under its stamp. A list would move all of a backlog for each quote that
-// came out of order, and for each period that was closed late.
-pub type History { pub readonly max_age: Length, pub readonly mids: SortedMap<Instant, Mid> }
-  claim @mids.is_valid()
+pub type History { pub readonly max_age: Length, pub readonly tape: Tape }
   claim every j in 0..@ticks().size {
     every i in 0..j { @ticks()[i].at < @ticks()[j].at }
   }
 
-pub fn History.new(max_age: Length) -> History { History { max_age, mids: SortedMap.new() } }
+pub fn History.new(max_age: Length) -> History { History { max_age, tape: Tape.new() } }
 
 // The quotes, oldest first.
-pub spec fn History.ticks(self) -> [Tick] {
-  @mids.entries().map(entry => Tick { at: entry.key, mid: entry.value })
-}
+pub spec fn History.ticks(self) -> [Tick] { @tape.ticks() }
 
 // The last quote that's stamped at or before `now`, whether or not it's still fresh.
 pub spec fn History.latest_at(self, now: Int) -> Tick? {
@@ -42,11 +35,7 @@ pub fn History.add(edit self, tick: Tick) {
   claim every other in old @ticks() { other.at == tick.at or @ticks().has(other) }
   claim every other in @ticks() { other == tick or (old @ticks()).has(other) }
 
-  _ = @mids.put(tick.at, tick.mid)
-
-  // No other quote is lost or added, so the latest at any time is the old one or the new one.
-  prove every other in old @ticks() { other.at == tick.at or @ticks().has(other) }
-  prove every other in @ticks() { other == tick or (old @ticks()).has(other) }
+  @tape.put(tick)
 }
 
 // Returns the bank's latest mid as of `now`, if that's still fresh.
@@ -73,8 +62,8 @@ pub fn History.next_change(self, now: Instant, limit: Instant) -> Instant {
   claim now < result <= limit
   claim every later in now..result { @mid_at(later) == @mid_at(now) }
 
-  var change = limit, to_come = @mids.iter().greater_than(now)
-  if to_come.next() is some(next) { change = min(change, next.key) }
+  var change = limit
+  if @tape.next(now) is some(next) { change = min(change, next.at) }
   if @find_latest(now) is some(latest) and now - latest.at < @max_age {
     change = min(change, latest.at + @max_age)
   }
@@ -95,22 +84,11 @@ pub fn History.forget_before(edit self, now: Instant) {
 
   claim every i, tick in @ticks() { i == 0 or tick.at > now }
 
-  // `remove_range` would visit all of a backlog's blocks each time.
-  latest = @find_latest(now) else return
-  while @mids.first() is some(first) and first.key < latest.at {
-    decreases @mids.size
-    invariant @mids.is_valid() and @mids.size <= old @mids.size
-    invariant @ticks() == (old @ticks())[old @mids.size - @mids.size..]
-    invariant @ticks().has(latest)
-
-    _ = @mids.pop_first()
-  }
+  @tape.drop_replaced(now)
 }
 
 fn History.find_latest(self, now: Instant) -> Tick? {
   claim result == @latest_at(now)
 
-  var so_far = @mids.iter().at_most(now).descending()
-  entry = try so_far.next()
-  Tick { at: entry.key, mid: entry.value }
+  @tape.latest(now)
 }

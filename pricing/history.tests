@@ -18,7 +18,7 @@ test "the latest stamp counts, whatever order the quotes came in" {
 
 test "of two quotes with one stamp, the last to come counts" {
   history = history_of([(100, 7), (100, 8)])
-  expect history.mids.keys() == [100] and history.mids.values() == [8]
+  expect history.tape.blocks.map(block => block.ticks) == [[Tick { at: 100, mid: 8 }]]
 }
 
 test "the next change is a new quote or an expiry" {
@@ -31,5 +31,5 @@ test "the next change is a new quote or an expiry" {
 test "only replaced quotes are forgotten" {
   var history = history_of([(100, 7), (103, 9), (105, 8)])
   history.forget_before(104)
-  expect history.mids.keys() == [103, 105]
+  expect history.tape.blocks.flat_map(block => block.ticks.map(tick => tick.at)) == [103, 105]
 }

@@ -1,7 +1,8 @@
 // All the banks' recent quotes for one pair.
 
 import ./consensus { Quorum, Standing, Verdict, judge }
-import ./history { History, Tick }
+import ./history { History }
+import ./tape { Tick }
 import ./timeline { Span, fills, price_at }
 import ./units { Instant, Length }
 

@@ -33,5 +33,5 @@ test "a quote from before the survey counts while it's fresh, even after forgett
   var market = market_of([(0, 0, 900), (0, 2, 1000), (1, 3, 1002)])
   market.forget_before(8)
   expect market.survey(8, 12).spans == [Span { from: 8, to: 12, price: 2002 }]
-  expect market.banks[0].mids.size == 1
+  expect market.banks[0].tape.blocks.sum(block => block.ticks.size) == 1
 }
