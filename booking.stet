@@ -68,6 +68,9 @@ pub type Builder {
 } where min_coverage > 0 and period.start < period.end and settled <= period.end.micros()
   claim all_differ(@rules.banks) and all_differ(@rules.pairs.map(pair => pair.name))
   claim @rules.via == @rules.home or step(@rules, @rules.via, @rules.home) is not none
+  claim every pair in @rules.pairs {
+    if pair.max_spread is some(limit) { 0 <= limit <= 100 }
+  }
   claim @min_coverage == @rules.min_coverage and @max_skew == @rules.max_skew.micros()
   // The markets stand for the unsettled time, and the tallies for the period's settled time.
   claim remembers(@markets, @ledger(), @settled)

@@ -25,6 +25,46 @@ pub proof fn no_rate_without_quotes(report: Report, ledger: Ledger, period: Peri
   }
 }
 
+// A quote that's wider than its pair's limit leaves no trace on any report, now or later.
+pub fn wide_quote_leaves_no_trace(builder: Builder, quote: Quote, now: Moment) -> ProofOnly<Bool> {
+  claim if is_wider_than_limit(quote, builder.rules) { result }
+
+  var offered = copy builder
+  _ = is_taken(edit offered, quote, now)
+  proof_only(identical(offered, builder))
+}
+
+// If one side of a quote is a placeholder, the other is the real price. So a quote that's taken has
+// its mid within half the limit of each side. Whatever the limit, its bid is at least a third of
+// its ask.
+pub fn pulled_side_is_refused(take builder: Builder, quote: Quote, now: Moment) -> Bool {
+  spec bid = quote.bid.units
+  spec ask = quote.ask.units
+
+  claim every pair in old builder.rules.pairs {
+    if result and pair.name.bytes == quote.pair and pair.max_spread is some(limit) {
+      40_000 * bid >= (bid + ask) * (20_000 - limit.units)
+        and 40_000 * ask <= (bid + ask) * (20_000 + limit.units)
+        and ask <= 3 * bid
+    }
+  }
+
+  var offered = builder
+  is_taken(edit offered, quote, now)
+}
+
+// Unless `via` is `home`, no cross is silently off: each currency that has a pair with `via` has a
+// cross in every report.
+pub proof fn no_cross_is_off(builder: Builder, report: Report, period: Period) {
+  spec rules = builder.rules
+
+  require is_report(report, builder.ledger(), period), rules.via != rules.home
+
+  claim every i, currency in rules.currencies {
+    if step(rules, currency.code, rules.via) is not none { report.bookings[i].cross is not none }
+  }
+}
+
 // `with_repeat` has all of the ledger's quotes and one more, at `place`, which says nothing new.
 spec fn has_idle_repeat(with_repeat: Ledger, ledger: Ledger, place: Int, period: Period) -> Bool {
   repeat = with_repeat.entries.get(place) else return false
