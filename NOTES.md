@@ -12,7 +12,7 @@ None.
 6. A period with too little fresh coverage has no rate, and the dollar is used only when direct quotes are too thin.
 7. A bad quote is refused and changes nothing, and it can't bring the feed program down.
 8. A quote that's wider than its pair's `max_spread` never counts toward any rate or coverage.
-9. `max_spread` refuses nothing else: a quote that isn't wider is taken just as it would be with no limit.
+9. `max_spread` refuses nothing else: a quote that isn't wider is taken just as it would be with no limit, after the same quotes were taken.
 10. If the rules are accepted and `via` isn't `home`, a pair joins the two, either way round.
 
 ## Other rules
@@ -27,7 +27,7 @@ None.
 - A quote from before a period counts in it while it's fresh. A rate is never carried over.
 - A quote counts from its stamp, and not from when it arrived. Of two from one bank with the same pair and stamp, the last to arrive counts.
 - Repeating a price renews it, so a repeat can keep a bank fresh for longer. It adds nothing else.
-- If the feed's clock goes back, a quote for time that has already been added up is refused as too late. Any quote that's taken, even a repeat, can cause time to be added up.
+- If the feed's clock goes back, a quote for time that has already been added up is refused as too late. Any quote that's taken, even a repeat, can cause time to be added up. One that's refused, even as too wide, can't. So if the clock goes back, a `max_spread` can change which late quotes are taken.
 - A refused quote leaves the bank's earlier quote standing until it's stale.
 - A quote's spread is its ask less its bid, as a share of its mid. It's compared exactly, and one that's exactly `max_spread` is taken. A pair with no `max_spread` takes any spread.
 - A quote with several faults is refused for the first of these: `unknown_bank`, `unknown_pair`, `bad_price`, `bid_above_ask`, `too_wide`, and then `too_late` or `too_early`.

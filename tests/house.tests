@@ -1,4 +1,4 @@
-// A house with one bank, for the tests of the spread's limit and of `via`.
+// A house with one bank, for the tests in this folder.
 
 import /booking { Builder, Quote, Refusal }
 import /books/report { Booking, Period, Rate }
