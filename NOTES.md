@@ -7,13 +7,16 @@ None.
 1. A bank gains no extra weight by quoting more often.
 2. A stale or stray quote is left out of the price, and the report says whose it was.
 3. A minority of the banks that are fresh can't drag the price more than `max_deviation` from the others.
-4. Each price counts for exactly as long as it stood in the period.
+4. Each price counts for exactly as long as it stood in the currency's open time, which without a calendar is the whole period.
 5. A rate is exact until it's rounded, and it's rounded once.
-6. A period with too little fresh coverage has no rate, and the dollar is used only when direct quotes are too thin.
+6. A period with too little fresh coverage of its open time has no rate, and the dollar is used only when direct quotes are too thin.
 7. A bad quote is refused and changes nothing, and it can't bring the feed program down.
 8. A quote that's wider than its pair's `max_spread` never counts toward any rate or coverage.
 9. `max_spread` refuses nothing else: a quote that isn't wider is taken just as it would be with no limit, after the same quotes were taken.
 10. If the rules are accepted and `via` isn't `home`, a pair joins the two, either way round.
+11. Time when a currency is closed never counts for or against its rate, its coverage or any bank. Each open microsecond counts once.
+12. A calendar never changes which quotes are taken, and one that's always open gives the same reports as none.
+13. A booking is `closed` exactly when it has no open time.
 
 ## Other rules
 - The caller sets the limits, and there are no defaults. Age, distance, spread and the number of banks are set for each pair.
@@ -34,9 +37,14 @@ None.
 - Names match byte for byte, and a pair is taken only the way round that the rules list it.
 - A quote that's exactly `max_deviation` away isn't a stray, and exactly `min_coverage` is enough. Reported coverage is rounded down.
 - If the banks split evenly into two distant camps, all of them are strays.
-- A bank that has never quoted a pair is reported as stale. Exclusions cover the whole period, on both routes, whichever was used.
+- A bank that has never quoted a pair is reported as stale. Exclusions cover all of the currency's open time, on both routes, whichever was used.
 - A rate that rounds to zero or to more than a billion is reported as `out_of_range`, and the other route isn't tried.
 - feed.cpp skips, with a warning, a line that's unreadable, refused or has no newline. Such a line doesn't move its time on. It takes the log's end to mean that the banks went silent, and reports on the period that the log ends in.
 - Rules are refused if they list the home currency among those to book, or a currency that no pairs lead home from.
 - Rules are refused if a `max_spread` isn't from 0 to 100, and the message names the pair.
 - Rules are refused if `via` isn't `home` and no pair joins the two, and the message names `via` and its value. A `via` that's `home` means no crosses.
+- A session includes its opening and not its closing, and both are exact to the microsecond. Sessions may meet, so one that runs past midnight is given as two. A holiday closes only the part that's on its own date.
+- Sessions and holidays may come in any order. A repeated holiday, or one on a day with no session, is harmless. A repeated session is an overlap.
+- Sessions run in every week, even before 1970 and after 9999, where there can be no holidays.
+- Rules are refused for a `utc_offset` that isn't from -12 to +14 hours, a calendar with no sessions, and sessions that overlap. So they are for a session with no such weekday, with a time that isn't from 0:00 to 24:00, or that doesn't close after it opens. The message names the setting.
+- Rules are refused for a holiday that isn't a real date from 1970 to 9999, and for a currency with holidays when there's no calendar. The message names the date, and the currency if the holiday is its own.
