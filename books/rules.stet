@@ -54,7 +54,7 @@ pub data Currency { code: Text, per: Int, places: Int }
 
 pub data BadRules { message: Text }
 
-fn reject(take message: Text) -> never fails BadRules { fail BadRules { message } }
+pub fn reject(take message: Text) -> never fails BadRules { fail BadRules { message } }
 
 // A bank that was listed twice would count twice, and a pair would have two prices.
 pub fn Rules.check_names(self) fails BadRules {

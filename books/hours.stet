@@ -1,0 +1,118 @@
+// A calendar that has been checked, and sorted so that a long one is as quick to consult as a short
+// one.
+
+import time
+import ./calendar { Calendar, Holiday, Session }
+import ./rules { BadRules, reject }
+import /pricing/units { Instant }
+
+const day_length = 86_400_000_000
+
+// The microseconds by which local time is ahead of UTC.
+type Offset = Int where -day_length <= it <= day_length
+
+pub type Hours {
+  offset: Offset,
+  // Each weekday's sessions, from Monday's on.
+  week: List<List<Session>>,
+  // Each holiday, as a count of days from 1 January 1970.
+  days_off: List<Int>,
+}
+  claim @week.size == 7 and every sessions in @week { are_in_order(sessions) }
+  claim is_ascending(@days_off)
+
+// Each session is inside the day, and closes by the time that any later one opens.
+spec fn are_in_order(sessions: [Session]) -> Bool {
+  sessions.all(session => 0s <= session.opens < session.closes <= 24h)
+    and every j in 0..sessions.size {
+      every i in 0..j { sessions[i].closes <= sessions[j].opens }
+    }
+}
+
+spec fn is_ascending(days: [Int]) -> Bool {
+  every j in 0..days.size {
+    every i in 0..j { days[i] <= days[j] }
+  }
+}
+
+pub fn Hours.new(calendar: Calendar) -> Hours fails BadRules {
+  if not -12h <= calendar.utc_offset <= 14h {
+    reject("the calendar needs a utc_offset from -12 to +14 hours")
+  }
+
+  if calendar.sessions.is_empty() { reject("the calendar has no sessions") }
+  for session in calendar.sessions { check_session(session) }
+
+  Hours {
+    offset: calendar.utc_offset.micros(),
+    week: List.filled_by(7, n => sessions_on(n + 1, calendar.sessions)),
+    days_off: calendar.holidays.map(holiday => day_of(holiday, "the calendar")).sorted(),
+  }
+}
+
+const weekday_names: [Str; 7] = [
+  "Monday", "Tuesday", "Wednesday", "Thursday", "Friday", "Saturday", "Sunday",
+]
+
+fn check_session(session: Session) fails BadRules {
+  if not 1 <= session.weekday <= 7 {
+    reject("sessions need a weekday from 1 for Monday to 7 for Sunday, and not {session.weekday}")
+  }
+
+  name = weekday_names[session.weekday - 1]
+  if not (0s <= session.opens <= 24h and 0s <= session.closes <= 24h) {
+    reject("sessions on {name} have to open and close from 0:00 to 24:00")
+  }
+
+  if session.closes <= session.opens { reject("sessions on {name} have to close after they open") }
+}
+
+fn sessions_on(weekday: Int, all: [Session]) -> List<Session> fails BadRules {
+  require 1 <= weekday <= 7
+
+  sessions = all.filter(session => session.weekday == weekday).sorted_by(session => session.opens)
+  for i in 1..sessions.size {
+    if sessions[i].opens < sessions[i - 1].closes {
+      reject("sessions on {weekday_names[weekday - 1]} overlap")
+    }
+  }
+
+  sessions
+}
+
+fn day_of(holiday: Holiday, owner: Str) -> Int fails BadRules {
+  if time.Date.of(holiday.year, holiday.month, holiday.day) is some(date) and date.year >= 1970 {
+    return date.day_number()
+  }
+
+  reject("{owner}'s holidays have {holiday}, which isn't a date from 1970 to 9999")
+}
+
+// A time throughout which it's open, or throughout which it's closed. It ends just before `until`.
+pub data Spell { is_open: Bool, until: Int }
+
+// Returns whether it's open at `now`, and the next opening, closing or midnight.
+pub fn Hours.spell_at(self, now: Instant) -> Spell {
+  local = now + @offset
+  day = local.floor_div(day_length)
+  since_midnight = local.floor_mod(day_length)
+  midnight = now - since_midnight
+  rest_of_day = Spell { is_open: false, until: midnight + day_length }
+  if @is_day_off(day) { return rest_of_day }
+
+  // Day 0 was a Thursday.
+  sessions = @week[(day + 3).floor_mod(7)]
+  over = sessions.partition_point(session => session.closes.micros() <= since_midnight)
+  session = sessions.get(over) else return rest_of_day
+  is_open = session.opens.micros() <= since_midnight
+  Spell {
+    is_open,
+    until: midnight + (if is_open { session.closes } else { session.opens }).micros(),
+  }
+}
+
+fn Hours.is_day_off(self, day: Int) -> Bool {
+  claim result == @days_off.has(day)
+
+  @days_off.get(@days_off.partition_point(other => other < day)) == day
+}
