@@ -10,6 +10,7 @@ import ./books/agreement {
   all_count, booking_is_right, both_count, describes, remembers, survey_is_right, tallies_stay,
   tally_grows, tally_has_room,
 }
+import ./books/hours { Hours }
 import ./books/ledger { Entry, Ledger, none_covered, one_entry_more, still_latest }
 import ./books/path { step }
 import ./books/report { Period, Report }
@@ -117,6 +118,9 @@ export fn Builder.new(rules: Rules, period: Period) -> Builder fails BadRules | 
 
   rules.check_names()
   rules.check_via()
+
+  // Each currency has hours of its own, but a bad calendar is refused even if none is listed.
+  if rules.calendar is some(calendar) { _ = Hours.new(calendar) }
   if period.start >= period.end { fail BadPeriod.empty }
 
   Builder {
@@ -204,9 +208,7 @@ export fn Builder.close(edit self, now: Moment, next: Period) -> Report fails Ba
   // No quote can be taken for a period once it's closed.
   claim if succeeds { @settled == closed.end.micros() }
   claim if succeeds {
-    every booking in result.bookings {
-      follows_coverage(booking, old @min_coverage, (closed.end - closed.start).micros())
-    }
+    every booking in result.bookings { follows_coverage(booking, old @min_coverage) }
   }
 
   if next.start >= next.end { fail BadPeriod.empty }
@@ -224,16 +226,12 @@ fn Builder.report(self) -> Report {
   proved require @settled == @period.end.micros()
 
   claim is_report(result, @ledger(), @period)
-  claim every booking in result.bookings {
-    follows_coverage(booking, @min_coverage, (@period.end - @period.start).micros())
-  }
-
-  length = (@period.end - @period.start).micros()
+  claim every booking in result.bookings { follows_coverage(booking, @min_coverage) }
 
   // No microsecond was counted twice.
-  prove every tally in @tallies { tally.fits_in(length) }
+  prove every tally in @tallies { tally.fits_in(tally.open) }
 
-  bookings = @tallies.map(tally => tally.booking(@rules, @min_coverage, length))
+  bookings = @tallies.map(tally => tally.booking(@rules, @min_coverage))
   prove every i, booking in bookings {
     is_booking(booking, @ledger(), @rules.currencies[i], @period.start.micros(), @settled)
   } by {
@@ -256,10 +254,32 @@ fn Builder.settle(edit self, until: Instant) {
 
   claim @settled == until and @period == old @period and @taken == old @taken
 
+  while @settled < until { @settle_stretch(@next_change(until)) }
+}
+
+// Where the time that's still to be counted begins. Time before the period's start isn't counted,
+// though a quote from then may still be fresh.
+fn Builder.counted_until(self) -> Instant { max(@settled, @period.start.micros()) }
+
+// Returns when some currency may next open or close, but no later than `limit`.
+fn Builder.next_change(self, limit: Instant) -> Instant {
+  from = @counted_until()
+  if limit <= from { return limit }
+
+  var change = limit
+  for tally in @tallies { change = tally.next_change(from, change) }
+  change
+}
+
+// Settles a stretch of time inside which no currency opens or closes.
+fn Builder.settle_stretch(edit self, until: Instant) {
+  require @settled <= until <= @period.end.micros()
+
+  claim @settled == until and @period == old @period and @taken == old @taken
+
   spec ledger = @ledger()
 
-  // Time before the period's start isn't counted, though a quote from then may still be fresh.
-  from = max(@settled, @period.start.micros())
+  from = @counted_until()
   if from < until {
     surveys = @markets.map(market => market.survey(from, until))
     prove every pair, survey in surveys { describes(survey, ledger, pair, from, until) } by {

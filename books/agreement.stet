@@ -236,7 +236,7 @@ pub proof fn booking_is_right(
 ) {
   require from < to, min_coverage == ledger.rules.min_coverage
   require tally.is_for(ledger.rules, currency), both_count(tally, ledger, from, to)
-  require tally.is_shown_by(booking, ledger.rules, min_coverage, to - from)
+  require tally.is_shown_by(booking, ledger.rules, min_coverage)
 
   claim is_booking(booking, ledger, currency, from, to)
 

@@ -3,7 +3,7 @@
 
 import time
 import ./calendar { Calendar, Holiday, Session }
-import ./rules { BadRules, reject }
+import ./rules { BadRules, Rules, reject }
 import /pricing/units { Instant }
 
 const day_length = 86_400_000_000
@@ -34,6 +34,9 @@ spec fn is_ascending(days: [Int]) -> Bool {
     every i in 0..j { days[i] <= days[j] }
   }
 }
+
+// Returns none if the rules have no calendar.
+pub fn Hours.of(rules: Rules) -> Hours? fails BadRules { Hours.new(try rules.calendar) }
 
 pub fn Hours.new(calendar: Calendar) -> Hours fails BadRules {
   if not -12h <= calendar.utc_offset <= 14h {

@@ -14,14 +14,18 @@ pub data Booking {
   // The rate is the price of this many units.
   per: Int,
   outcome: Outcome,
-  // Each route is reported whether or not it was used. It's none if the rules have no pairs for it.
+  // Each route is reported whether or not it was used. It's none if the rules have no pairs for it,
+  // or there was no open time.
   direct: Evidence?,
   cross: Evidence?,
+  // How much of the period the currency was open for. No other time counts toward its booking.
+  open: Duration,
 }
 
 // With `too_thin`, neither route had enough coverage. With `out_of_range`, one did, but its rate
-// rounds to zero or to more than a billion, so the currency needs another `per` or `places`.
-pub type Outcome = too_thin | out_of_range | direct(Rate) | cross(Rate)
+// rounds to zero or to more than a billion, so the currency needs another `per` or `places`. With
+// `closed`, it had no open time. That's listed last so that the others keep their numbers in C.
+pub type Outcome = too_thin | out_of_range | direct(Rate) | cross(Rate) | closed
 
 // `text` is `value` written with the currency's number of places.
 pub data Rate { value: Amount, text: Text }
@@ -31,11 +35,11 @@ pub data Evidence {
   pairs: List<Text>,
   // How long all of those had a price at once.
   covered: Duration,
-  // That time as a share of the period, rounded down.
+  // That time as a share of the open time, rounded down.
   coverage: Percent,
   exclusions: List<Exclusion>,
 }
 
-// A bank that was left out of a pair's price for some of the period, and for how long. One that
+// A bank that was left out of a pair's price for some of the open time, and for how long. One that
 // hasn't quoted at all counts as stale.
 pub data Exclusion { bank: Text, pair: Text, stale: Duration, stray: Duration }

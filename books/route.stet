@@ -186,16 +186,11 @@ pub spec fn exclusions_of(rules: Rules, legs: [Leg]) -> [Exclusion] {
 }
 
 // The evidence shows the route's pairs and its totals.
-pub spec fn Route.is_shown_by(
-  self,
-  evidence: Evidence,
-  rules: Rules,
-  period_length: Length,
-) -> Bool {
+pub spec fn Route.is_shown_by(self, evidence: Evidence, rules: Rules, open: Length) -> Bool {
   time = @legs[0].factor.average.time
-  period_length > 0
+  open > 0
     and evidence.covered.micros() == time
-    and evidence.coverage.units == time * 10_000 / period_length
+    and evidence.coverage.units == time * 10_000 / open
     and evidence.pairs.size == @legs.size
     and every i, leg in @legs {
       rules.pairs.get(leg.pair) is some(pair) and evidence.pairs[i] == pair.name
@@ -203,11 +198,11 @@ pub spec fn Route.is_shown_by(
     and evidence.exclusions == exclusions_of(rules, @legs)
 }
 
-pub fn Route.evidence(self, rules: Rules, period_length: Length) -> Evidence {
-  require period_length > 0
-  proved require @covered() <= period_length
+pub fn Route.evidence(self, rules: Rules, open: Length) -> Evidence {
+  require open > 0
+  proved require @covered() <= open
 
-  claim @is_shown_by(result, rules, period_length)
+  claim @is_shown_by(result, rules, open)
 
   var exclusions = List<Exclusion>()
   for i, leg in @legs {
@@ -228,12 +223,12 @@ pub fn Route.evidence(self, rules: Rules, period_length: Length) -> Evidence {
   }
 
   // So the coverage is at most 100%, and fits.
-  prove @covered() * whole / period_length <= whole
+  prove @covered() * whole / open <= whole
 
   Evidence {
     pairs: @legs.map(leg => rules.pairs[leg.pair].name),
     covered: @covered() * 1us,
-    coverage: Percent.units(Int(i128(@covered()) * whole / period_length)),
+    coverage: Percent.units(Int(i128(@covered()) * whole / open)),
     exclusions,
   }
 }

@@ -1,6 +1,7 @@
 // The accountants' policy, which the caller gives once. No field has a range in its type, because a
 // value out of range would stop a call from C, where a failure can say what to mend.
 
+import ./calendar { Calendar }
 import ./path { step }
 import /pricing/consensus { Quorum }
 import /pricing/market { Market }
@@ -17,11 +18,14 @@ pub data Rules {
   pairs: List<Pair>,
   // The currencies to report a rate for, in order.
   currencies: List<Currency>,
-  // How much of a period needs a price for it to have a rate. It's above 0, and at most 100.
+  // How much of a currency's open time needs a price for it to have a rate. It's above 0, and at
+  // most 100.
   min_coverage: Percent,
   rounding: Rounding,
   // How far a quote's stamp may be from the feed's clock when it's pushed, either way.
   max_skew: Duration,
+  // The business hours. With none, all of a period is open time.
+  calendar: Calendar? = none,
 }
 
 // A pair that the banks quote.

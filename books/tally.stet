@@ -1,5 +1,6 @@
 // One currency's routes over the current period, and the choice between them.
 
+import ./hours { Hours }
 import ./path { cross_path, direct_path }
 import ./report { Booking, Evidence, Outcome, Rate }
 import ./route { Route, takes }
@@ -15,6 +16,10 @@ pub type Tally {
   pub readonly format: Format,
   pub readonly direct: Route?,
   pub readonly cross: Route?,
+  // With none, the currency is always open.
+  hours: Hours?,
+  // How much open time has been added up.
+  pub readonly open: Length = 0,
 }
 
 // The tally has the currency's own format, and the routes that the rules give it.
@@ -45,7 +50,21 @@ pub fn Tally.new(rules: Rules, currency: Currency) -> Tally fails BadRules {
     fail BadRules { message: "no pairs lead from {code} to {rules.home}" }
   }
 
-  Tally { code, format: rules.format_of(currency), direct, cross }
+  format = rules.format_of(currency)
+  Tally { code, format, direct, cross, hours: Hours.of(rules) }
+}
+
+pub fn Tally.is_open(self, now: Instant) -> Bool {
+  hours = @hours else return true
+  hours.spell_at(now).is_open
+}
+
+// Returns when the currency may next open or close, but no later than `limit`.
+pub fn Tally.next_change(self, now: Instant, limit: Instant) -> Instant {
+  require now < limit
+
+  hours = @hours else return limit
+  min(hours.spell_at(now).until, limit)
 }
 
 pub spec fn Tally.is_after_recording(
@@ -80,44 +99,45 @@ pub spec fn Tally.has_room(self, surveys: [Survey], length: Int) -> Bool {
     and (if @cross is some(route) { route.has_room(surveys, length) })
 }
 
-// Adds a stretch of time. `surveys` has an item for each of the rules' pairs.
+// Adds a stretch of time if it's open. The currency mustn't open or close inside it. `surveys` has
+// an item for each of the rules' pairs.
 pub fn Tally.record(edit self, surveys: [Survey], from: Instant, to: Instant) {
   proved require every survey in surveys { fills(survey.spans, from, to) }
   proved require @has_room(surveys, to - from)
 
   claim @is_after_recording(old self, surveys, from, to)
 
+  if not @is_open(from) { return }
+  @open += to - from
   if edit @direct is some(route) { route.record(surveys, from, to) }
   if edit @cross is some(route) { route.record(surveys, from, to) }
 }
 
 // Clears the totals, for a new period.
 pub fn Tally.clear(edit self) {
+  @open = 0
   if edit @direct is some(route) { route.clear() }
   if edit @cross is some(route) { route.clear() }
 }
 
 // The booking shows the tally's totals, and the rate by the first route that has enough coverage.
-pub spec fn Tally.is_shown_by(
-  self,
-  booking: Booking,
-  rules: Rules,
-  min_coverage: Share,
-  period_length: Length,
-) -> Bool {
+pub spec fn Tally.is_shown_by(self, booking: Booking, rules: Rules, min_coverage: Share) -> Bool {
   opaque
   booking.currency == @code
     and booking.per == @format.per
-    and shows(booking.direct, @direct, rules, period_length)
-    and shows(booking.cross, @cross, rules, period_length)
-    and if @direct is some(route) and covers(booking.direct, min_coverage, period_length) {
+    and booking.open.micros() == @open
+    and shows(booking.direct, @direct, rules, @open)
+    and shows(booking.cross, @cross, rules, @open)
+    and if @open == 0 {
+      booking.outcome is :closed
+    } else if @direct is some(route) and covers(booking.direct, min_coverage, @open) {
       is_outcome(
         booking.outcome,
         false,
         digits_of(route.legs.map(leg => leg.factor), @format),
         @format.places,
       )
-    } else if @cross is some(route) and covers(booking.cross, min_coverage, period_length) {
+    } else if @cross is some(route) and covers(booking.cross, min_coverage, @open) {
       is_outcome(
         booking.outcome,
         true,
@@ -129,9 +149,10 @@ pub spec fn Tally.is_shown_by(
     }
 }
 
-spec fn shows(evidence: Evidence?, route: Route?, rules: Rules, period_length: Length) -> Bool {
+spec fn shows(evidence: Evidence?, route: Route?, rules: Rules, open: Length) -> Bool {
+  if open == 0 { return evidence is none }
   found = route else return evidence is none
-  evidence is some(shown) and found.is_shown_by(shown, rules, period_length)
+  evidence is some(shown) and found.is_shown_by(shown, rules, open)
 }
 
 // Neither route has covered more time than that.
@@ -140,12 +161,12 @@ pub spec fn Tally.fits_in(self, length: Int) -> Bool {
     and (if @cross is some(route) { route.legs[0].factor.average.time <= length })
 }
 
-pub fn Tally.booking(self, rules: Rules, min_coverage: Share, period_length: Length) -> Booking {
-  require min_coverage > 0, period_length > 0
-  proved require @fits_in(period_length)
+pub fn Tally.booking(self, rules: Rules, min_coverage: Share) -> Booking {
+  require min_coverage > 0
+  proved require @fits_in(@open)
 
-  claim @is_shown_by(result, rules, min_coverage, period_length)
-  claim follows_coverage(result, min_coverage, period_length)
+  claim @is_shown_by(result, rules, min_coverage)
+  claim follows_coverage(result, min_coverage)
   claim if result.outcome is :direct(rate) {
     @direct is some(route) and rate_of(route.factors(), @format) == rate.value
   }
@@ -155,15 +176,26 @@ pub fn Tally.booking(self, rules: Rules, min_coverage: Share, period_length: Len
   }
 
   claim if result.outcome is :out_of_range {
-    used = if covers(result.direct, min_coverage, period_length) { @direct } else { @cross }
+    used = if covers(result.direct, min_coverage, @open) { @direct } else { @cross }
     used is some(route) and rate_of(route.factors(), @format) is none
   }
 
   // Nothing is ever booked at zero.
   claim if result.outcome is :direct(rate) | :cross(rate) { rate.value > 0 }
 
-  direct = @direct.map(route => route.evidence(rules, period_length))
-  cross = @cross.map(route => route.evidence(rules, period_length))
+  if @open == 0 {
+    return Booking {
+      currency: @code,
+      per: @format.per,
+      outcome: :closed,
+      direct: none,
+      cross: none,
+      open: 0s,
+    }
+  }
+
+  direct = @direct.map(route => route.evidence(rules, @open))
+  cross = @cross.map(route => route.evidence(rules, @open))
   outcome = if @direct is some(route) and is_enough(direct, min_coverage) {
     if @rate_by(route) is some(rate) { Outcome.direct(rate) } else { :out_of_range }
   } else if @cross is some(route) and is_enough(cross, min_coverage) {
@@ -172,7 +204,7 @@ pub fn Tally.booking(self, rules: Rules, min_coverage: Share, period_length: Len
     :too_thin
   }
 
-  Booking { currency: @code, per: @format.per, outcome, direct, cross }
+  Booking { currency: @code, per: @format.per, outcome, direct, cross, open: @open * 1us }
 }
 
 // The coverage is rounded down to the same places as the minimum, so this comparison is exact.
@@ -187,17 +219,19 @@ fn Tally.rate_by(self, route: Route) -> Rate? {
 }
 
 // A booking's outcome is the one that its own evidence calls for.
-pub spec fn follows_coverage(booking: Booking, min_coverage: Share, period_length: Int) -> Bool {
-  has_direct = covers(booking.direct, min_coverage, period_length)
-  has_cross = covers(booking.cross, min_coverage, period_length)
+pub spec fn follows_coverage(booking: Booking, min_coverage: Share) -> Bool {
+  open = booking.open.micros()
+  has_direct = covers(booking.direct, min_coverage, open)
+  has_cross = covers(booking.cross, min_coverage, open)
   match booking.outcome {
     :direct(_) => has_direct
     :cross(_) => has_cross and not has_direct
     :out_of_range => has_direct or has_cross
-    :too_thin => not has_direct and not has_cross
+    :too_thin => open > 0 and not has_direct and not has_cross
+    :closed => open == 0 and booking.direct is none and booking.cross is none
   }
 }
 
-spec fn covers(evidence: Evidence?, min_coverage: Share, period_length: Int) -> Bool {
-  evidence is some(found) and found.covered.micros() * 10_000 >= min_coverage.units * period_length
+spec fn covers(evidence: Evidence?, min_coverage: Share, open: Int) -> Bool {
+  evidence is some(found) and found.covered.micros() * 10_000 >= min_coverage.units * open
 }

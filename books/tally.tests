@@ -11,7 +11,7 @@ fn book(currency: Currency, usd_jpy: Instant, eur_jpy: Instant, eur_usd: Instant
     0,
     100,
   )
-  tally.booking(tokyo_rules(), 80, 100)
+  tally.booking(tokyo_rules(), 80)
 }
 
 test "direct quotes are used if they're just enough, even when the cross has more" {

@@ -1,0 +1,233 @@
+// Business hours. Dates and times are local to Tokyo, in January 2027, unless a test says
+// otherwise.
+
+import time
+import ./house { house_rules, offer, pair, rate }
+import /booking { Builder }
+import /books/calendar { Calendar, Holiday, Session }
+import /books/report { Booking, Evidence, Exclusion, Period }
+import /books/rules { BadRules, Rules }
+import /pricing/units { Amount }
+
+// The time since 1970 at which a day begins.
+fn day(date: Int) -> Duration { 1_798_988_400s + 24h * (date - 4) }
+
+fn period(start: Duration, end: Duration) -> Period {
+  Period { start: Moment.epoch() + start, end: Moment.epoch() + end }
+}
+
+fn whole_days(first: Int, last: Int) -> Period { period(day(first), day(last + 1)) }
+fn january(date: Int) -> Holiday { Holiday { year: 2027, month: 1, day: date } }
+
+fn tokyo() -> Calendar {
+  Calendar {
+    utc_offset: 9h,
+    sessions: List.filled_by(5, n => Session { weekday: n + 1, opens: 9h, closes: 17h }),
+    holidays: [january(1), january(11)],
+  }
+}
+
+fn dollar_rules(calendar: Calendar? = tokyo()) -> Rules {
+  Rules { ..house_rules([pair("USD/JPY", none)]), calendar }
+}
+
+fn quote_each_minute(edit builder: Builder, price: Amount, from: Duration, to: Duration) {
+  for n in 0..(to - from) / 1m {
+    expect offer(edit builder, price, price, from + 1m * n) is none
+  }
+}
+
+// Closes the period, and moves on to the day after it.
+fn close(edit builder: Builder, closing: Period) -> List<Booking> {
+  builder.close(closing.end + 2s, Period { start: closing.end, end: closing.end + 24h }).bookings
+}
+
+fn stale(length: Duration, bank: Str = "Aoba", pair: Str = "USD/JPY") -> Exclusion {
+  Exclusion { bank, pair, stale: length, stray: 0s }
+}
+
+fn is_closed(booking: Booking) -> Bool {
+  booking.outcome == :closed
+    and booking.open == 0s
+    and booking.direct is none
+    and booking.cross is none
+}
+
+const open_dates = [4, 5, 6, 7, 8, 12, 13, 14, 15, 18, 19, 20, 21, 22, 25, 26, 27, 28, 29]
+
+// Aoba quotes 150 plus a tenth of the date at each open minute, and `after_hours` at the others.
+fn book_january(calendar: Calendar?, after_hours: Amount? = none) -> Booking {
+  var builder = Builder.new(dollar_rules(calendar), whole_days(1, 31))
+  for date in 1..=31 {
+    for hour in 0..24 {
+      is_open = open_dates.has(date) and 9 <= hour < 17
+      price = if is_open { Amount.units((1500 + date) * 100_000_000) } else { after_hours }
+      from = day(date) + 1h * hour
+      if price is some(quoted) { quote_each_minute(edit builder, quoted, from, from + 1h) }
+    }
+  }
+
+  close(edit builder, whole_days(1, 31))[0]
+}
+
+test "a month of Tokyo hours is fully covered, whatever is quoted after hours" {
+  dollar = book_january(tokyo())
+  expect dollar.outcome == :direct(rate("151.68")) and dollar.open == 152h
+  expect dollar.direct
+    == Evidence { pairs: ["USD/JPY"], covered: 152h, coverage: 100, exclusions: [] }
+  expect book_january(tokyo(), after_hours: 15) == dollar
+}
+
+test "that month is too thin with no calendar, or with one that's always open" {
+  dollar = book_january(none)
+  expect dollar.outcome == :too_thin and dollar.open == 744h and dollar.direct?.coverage == 20.47
+
+  sessions = List.filled_by(7, n => Session { weekday: n + 1, opens: 0h, closes: 24h })
+  expect book_january(Calendar { utc_offset: each(9h, 14h, -12h, 5h + 45m), sessions }) == dollar
+}
+
+test "quotes age by the clock, and one from before the opening counts while it's fresh" {
+  var builder = Builder.new(Rules { ..dollar_rules(), min_coverage: 0.01 }, whole_days(8, 12))
+  expect offer(edit builder, 150, 150, day(8) + 8h + 59m) is none
+  expect offer(edit builder, 156, 156, day(8) + 16h + 59m + 30s) is none
+  dollar = close(edit builder, whole_days(8, 12))[0]
+  expect dollar.outcome == :direct(rate("152.00")) and dollar.open == 16h
+  expect dollar.direct
+    == Evidence { pairs: ["USD/JPY"], covered: 90s, coverage: 0.15, exclusions: [stale(57_510s)] }
+}
+
+fn book_around_lunch(last_quote: Duration) -> Booking {
+  var rules = dollar_rules(Calendar {
+    ..tokyo(),
+    sessions: [
+      Session { weekday: 4, opens: 12h + 30m, closes: 15h },
+      Session { weekday: 4, opens: 9h, closes: 11h + 30m },
+    ],
+  })
+
+  rules.pairs[0].max_age = 60s
+  var builder = Builder.new(rules, whole_days(7, 7))
+  quote_each_minute(edit builder, 150, day(7) + 9h, day(7) + 13h + 59m)
+  expect offer(edit builder, 150, 150, day(7) + last_quote) is none
+  close(edit builder, whole_days(7, 7))[0]
+}
+
+test "min_coverage is held against the open time, to the microsecond" {
+  dollar = book_around_lunch(13h + 59m)
+  expect dollar.outcome == :direct(rate("150.00")) and dollar.open == 5h
+  expect dollar.direct?.coverage == 80 and dollar.direct?.exclusions == [stale(3600s)]
+
+  thin = book_around_lunch(13h + 59m - 1us)
+  expect thin.outcome == :too_thin and thin.direct?.coverage == 79.99
+}
+
+test "a weekend and a holiday are closed, and an outage is too thin" {
+  var builder = Builder.new(dollar_rules(), whole_days(8, 8)), days = List<Booking>()
+  for date in 8..=13 {
+    if date <= 12 {
+      quote_each_minute(edit builder, 150, day(date), day(date + 1))
+    }
+
+    days.push(close(edit builder, whole_days(date, date))[0])
+  }
+
+  expect days[0].outcome == :direct(rate("150.00")) and days[4] == days[0]
+  expect days[1..4].all(booking => is_closed(booking))
+  expect days[5].outcome == :too_thin and days[5].direct?.exclusions == [stale(8h)]
+}
+
+fn book_night(start: Duration) -> Booking {
+  night = period(start, day(8) + 9h)
+  var builder = Builder.new(dollar_rules(), night)
+  quote_each_minute(edit builder, 150, day(7), day(9))
+  close(edit builder, night)[0]
+}
+
+test "one open microsecond is enough for a rate" {
+  expect is_closed(book_night(day(7) + 17h))
+
+  dollar = book_night(day(7) + 17h - 1us)
+  expect dollar.outcome == :direct(rate("150.00"))
+  expect dollar.open == 1us and dollar.direct?.coverage == 100
+}
+
+// Nobody quotes the euro directly in the last two open hours, and Chidori's dollar is wrong from
+// two hours before the opening until an hour after it.
+fn book_euro(calendar: Calendar?) -> Booking {
+  var rules = Rules {
+    ..house_rules(["USD/JPY", "EUR/JPY", "EUR/USD"].map(name => pair(name, none)), "EUR"),
+    banks: ["Aoba", "Botan", "Chidori"],
+    calendar,
+  }
+
+  for edit listed in rules.pairs { listed.max_age = 60s }
+
+  var builder = Builder.new(rules, whole_days(7, 7))
+  for minute in 0..1440 {
+    now = 1m * minute
+    for bank in rules.banks {
+      dollar: Amount = if bank == "Chidori" and 7h <= now < 10h { 15 } else { 150 }
+      expect offer(edit builder, dollar, dollar, day(7) + now, bank: bank) is none
+      expect offer(edit builder, 1.08, 1.08, day(7) + now, bank: bank, pair: "EUR/USD") is none
+      if not 15h <= now < 17h {
+        expect offer(edit builder, 163, 163, day(7) + now, bank: bank, pair: "EUR/JPY") is none
+      }
+    }
+  }
+
+  close(edit builder, whole_days(7, 7))[0]
+}
+
+fn chidori_strays(length: Duration) -> Exclusion {
+  Exclusion { bank: "Chidori", pair: "USD/JPY", stale: 0s, stray: length }
+}
+
+test "the share of the open time chooses the route" {
+  euro = book_euro(tokyo())
+  expect euro.outcome == :cross(rate("162.00"))
+  expect euro.cross?.coverage == 100 and euro.cross?.exclusions == [chidori_strays(1h)]
+  expect euro.direct?.coverage == 75
+  expect euro.direct?.exclusions
+    == ["Aoba", "Botan", "Chidori"].map(bank => stale(2h, bank, "EUR/JPY"))
+
+  all_day = book_euro(none)
+  expect all_day.outcome == :direct(rate("163.00")) and all_day.direct?.coverage == 91.66
+  expect all_day.cross?.exclusions == [chidori_strays(3h)]
+}
+
+fn book_silence(calendar: Calendar, silent: Period) -> Booking {
+  var builder = Builder.new(dollar_rules(calendar), silent)
+  close(edit builder, silent)[0]
+}
+
+test "holidays may be out of order, repeated, or on a day with no session" {
+  holidays = [29, 11, 29, 12].map(date => Holiday { year: 2028, month: 2, day: date })
+  start = time.Date { year: 2028, month: 2, day: 1 }.start_of_day() - 9h
+  expect book_silence(
+    Calendar { ..tokyo(), holidays },
+    Period { start, end: start + 24h * 29 },
+  ).open == 152h
+}
+
+test "New York's sessions and holidays fall across the days of UTC" {
+  new_york = Calendar {
+    utc_offset: -5h,
+    sessions: [
+      Session { weekday: 7, opens: 17h, closes: 24h },
+      Session { weekday: 1, opens: 0h, closes: 17h },
+    ],
+    holidays: [january(11)],
+  }
+
+  (date, open) = each((3, 2h), (4, 22h), (5, 0h), (10, 2h), (11, 5h))
+  dollar = book_silence(new_york, period(day(date) + 9h, day(date + 1) + 9h))
+  expect dollar.open == open and is_closed(dollar) == (date == 5)
+}
+
+test "a bad calendar is refused, even if no currency is booked" {
+  var rules = dollar_rules(Calendar { ..tokyo(), sessions: [] })
+  if each(true, false) { rules.currencies.clear() }
+  expect Builder.new(rules, whole_days(4, 4)) fails BadRules {
+    message: "the calendar has no sessions",
+  }
+}
