@@ -1,9 +1,9 @@
-// A calendar that has been checked, and sorted so that a long one is as quick to consult as a short
-// one.
+// When a currency is open. The sessions and holidays have been checked, and sorted so that a long
+// list is as quick to consult as a short one.
 
 import time
 import ./calendar { Calendar, Holiday, Session }
-import ./rules { BadRules, Rules, reject }
+import ./rules { BadRules, Currency, Rules, reject }
 import /pricing/units { Instant }
 
 const day_length = 86_400_000_000
@@ -36,7 +36,15 @@ spec fn is_ascending(days: [Int]) -> Bool {
 }
 
 // Returns none if the rules have no calendar.
-pub fn Hours.of(rules: Rules) -> Hours? fails BadRules { Hours.new(try rules.calendar) }
+pub fn Hours.of(rules: Rules, currency: Currency) -> Hours? fails BadRules {
+  if rules.calendar is none and currency.holidays.first() is some(holiday) {
+    reject("{currency.code}'s holidays have {holiday}, but there's no calendar")
+  }
+
+  var hours = Hours.new(try rules.calendar)
+  hours.add_holidays(currency.holidays, currency.code)
+  hours
+}
 
 pub fn Hours.new(calendar: Calendar) -> Hours fails BadRules {
   if not -12h <= calendar.utc_offset <= 14h {
@@ -46,11 +54,18 @@ pub fn Hours.new(calendar: Calendar) -> Hours fails BadRules {
   if calendar.sessions.is_empty() { reject("the calendar has no sessions") }
   for session in calendar.sessions { check_session(session) }
 
-  Hours {
+  var hours = Hours {
     offset: calendar.utc_offset.micros(),
     week: List.filled_by(7, n => sessions_on(n + 1, calendar.sessions)),
-    days_off: calendar.holidays.map(holiday => day_of(holiday, "the calendar")).sorted(),
+    days_off: [],
   }
+
+  hours.add_holidays(calendar.holidays, "the calendar")
+  hours
+}
+
+fn Hours.add_holidays(edit self, holidays: [Holiday], owner: Str) fails BadRules {
+  @days_off = (@days_off + holidays.map(holiday => day_of(holiday, owner))).sorted()
 }
 
 const weekday_names: [Str; 7] = [

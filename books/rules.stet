@@ -1,7 +1,7 @@
 // The accountants' policy, which the caller gives once. No field has a range in its type, because a
 // value out of range would stop a call from C, where a failure can say what to mend.
 
-import ./calendar { Calendar }
+import ./calendar { Calendar, Holiday }
 import ./path { step }
 import /pricing/consensus { Quorum }
 import /pricing/market { Market }
@@ -54,7 +54,14 @@ pub fn Pair.is_too_wide(self, bid: Amount, ask: Amount) -> Bool {
 }
 
 // A currency's rate is the price of `per` units of it, to `places` decimal places.
-pub data Currency { code: Text, per: Int, places: Int }
+pub data Currency {
+  code: Text,
+  per: Int,
+  places: Int,
+  // These are in the calendar's local time. They close only this currency's booking, and not
+  // another's cross through it.
+  holidays: List<Holiday> = [],
+}
 
 pub data BadRules { message: Text }
 

@@ -51,7 +51,7 @@ pub fn Tally.new(rules: Rules, currency: Currency) -> Tally fails BadRules {
   }
 
   format = rules.format_of(currency)
-  Tally { code, format, direct, cross, hours: Hours.of(rules) }
+  Tally { code, format, direct, cross, hours: Hours.of(rules, currency) }
 }
 
 pub fn Tally.is_open(self, now: Instant) -> Bool {

@@ -6,7 +6,7 @@ import ./house { house_rules, offer, pair, rate }
 import /booking { Builder }
 import /books/calendar { Calendar, Holiday, Session }
 import /books/report { Booking, Evidence, Exclusion, Period }
-import /books/rules { BadRules, Rules }
+import /books/rules { BadRules, Currency, Rules }
 import /pricing/units { Amount }
 
 // The time since 1970 at which a day begins.
@@ -193,6 +193,61 @@ test "the share of the open time chooses the route" {
   all_day = book_euro(none)
   expect all_day.outcome == :direct(rate("163.00")) and all_day.direct?.coverage == 91.66
   expect all_day.cross?.exclusions == [chidori_strays(3h)]
+}
+
+// Books the dollar and the won from the 4th to `last`. Nobody quotes the won on the 5th.
+fn book_dollar_and_won(last: Int, has_holidays: Bool) -> List<Booking> {
+  var rules = dollar_rules()
+  rules.pairs.push(pair("USD/KRW", none))
+  rules.currencies.push(Currency { code: "KRW", per: 100, places: 2 })
+  if has_holidays {
+    rules.currencies[0].holidays = [january(4)]
+    rules.currencies[1].holidays = [january(5)]
+  }
+
+  prices: List<(Int, Amount, Amount?)> = [(4, 150, 1400), (5, 153, none), (6, 159, 1350)]
+  var builder = Builder.new(rules, whole_days(4, last))
+  for (date, yen, won) in prices {
+    for minute in 0..480 {
+      stamp = day(date) + 9h + 1m * minute
+      expect offer(edit builder, yen, yen, stamp) is none
+      if won is some(price) {
+        expect offer(edit builder, price, price, stamp, pair: "USD/KRW") is none
+      }
+    }
+  }
+
+  close(edit builder, whole_days(4, last))
+}
+
+test "a currency's own holiday doesn't count against it" {
+  [dollar, won] = book_dollar_and_won(6, true) else panic("two currencies are booked")
+  expect dollar.outcome == :direct(rate("156.00")) and won.outcome == :cross(rate("11.24"))
+  expect dollar.open == 16h and dollar.direct?.coverage == 100 and dollar.direct?.exclusions == []
+  expect won.open == 16h and won.cross?.coverage == 100 and won.cross?.exclusions == []
+
+  without = book_dollar_and_won(6, false)
+  expect without[0].outcome == :direct(rate("154.00"))
+  expect without[1].outcome == :too_thin and without[1].cross?.coverage == 66.66
+}
+
+test "a dollar holiday doesn't close a cross through the dollar" {
+  bookings = book_dollar_and_won(4, true)
+  expect is_closed(bookings[0]) and bookings[1].outcome == :cross(rate("10.71"))
+}
+
+test "a currency's holidays need real dates, and a calendar" {
+  var rules = dollar_rules()
+  rules.currencies[0].holidays = [january(4), Holiday { year: 2027, month: 4, day: 31 }]
+  expect Builder.new(rules, whole_days(4, 4)) fails BadRules {
+    message: "USD's holidays have 2027-04-31, which isn't a date from 1970 to 9999",
+  }
+
+  rules.calendar = none
+  rules.currencies[0].holidays = [january(4)]
+  expect Builder.new(rules, whole_days(4, 4)) fails BadRules {
+    message: "USD's holidays have 2027-01-04, but there's no calendar",
+  }
 }
 
 fn book_silence(calendar: Calendar, silent: Period) -> Booking {
