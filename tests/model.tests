@@ -4,15 +4,18 @@
 
 import big
 import random
+import time
 import /booking { Builder, Quote }
+import /books/calendar { Calendar, Holiday, Session }
 import /books/report { Booking, Evidence, Exclusion, Outcome, Period }
 import /books/rules { Currency, Pair, Rules }
 import /pricing/rate { Rounding }
 import /pricing/units { Amount, Percent }
 
 // In a run, everything happens on a beat, so nothing changes between two of them. The long beats
-// make the builder settle partway through a period, and the odd ones need every microsecond.
-const beat_lengths = [250ms, 250_001us, 333_337us, 1us, 7us]
+// make the builder settle partway through a period, and the odd ones need every microsecond. With
+// the last two, a period spans days.
+const beat_lengths = [250ms, 250_001us, 333_337us, 1us, 7us, 90m, 6h]
 
 // The bottom is always positive.
 data Fraction { top: big.Integer, bottom: big.Integer }
@@ -99,12 +102,26 @@ fn snapshot(rules: Rules, log: [Logged], pair: Pair, now: Moment) -> Snapshot {
   }
 }
 
+fn is_open(rules: Rules, currency: Currency, now: Moment) -> Bool {
+  calendar = rules.calendar else return true
+  local = now + calendar.utc_offset
+  date = time.date(local)
+  clock = local - date.start_of_day()
+  today = Holiday { year: date.year, month: date.month, day: date.day }
+  calendar.sessions.any(
+    session => session.weekday == date.weekday() and session.opens <= clock < session.closes
+  )
+    and not calendar.holidays.has(today)
+    and not currency.holidays.has(today)
+}
+
 // `rate` is there if the coverage is enough.
 data Attempt { evidence: Evidence, rate: Fraction? }
 
-// Tries the route through the currencies in `path`. Returns none if one of its pairs isn't quoted.
-fn attempt(rules: Rules, log: [Logged], period: Period, beat: Duration, path: [Text]) -> Attempt? {
-  beats = (period.end - period.start) / beat
+// Tries the route through the currencies in `path`, over the beats that begin at the times in
+// `open`. Returns none if one of its pairs isn't quoted.
+fn attempt(rules: Rules, log: [Logged], open: [Moment], beat: Duration, path: [Text]) -> Attempt? {
+  beats = open.size
   var pairs = List<Pair>()
   for i in 1..path.size {
     pairs.push(
@@ -114,9 +131,7 @@ fn attempt(rules: Rules, log: [Logged], period: Period, beat: Duration, path: [T
     )
   }
 
-  legs = pairs.map(
-    pair => List.filled_by(beats, n => snapshot(rules, log, pair, period.start + beat * n))
-  )
+  legs = pairs.map(pair => open.map(now => snapshot(rules, log, pair, now)))
   shared = List.filled_by(beats, n => n).filter(n => legs.all(leg => leg[n].price is not none))
 
   var rate = ratio(1, 1), exclusions = List<Exclusion>()
@@ -164,14 +179,23 @@ fn expect_as_modeled(
   beat: Duration,
   currency: Currency,
 ) {
-  direct = attempt(rules, log, period, beat, [currency.code, rules.home])
+  open = List
+    .filled_by((period.end - period.start) / beat, n => period.start + beat * n)
+    .filter(now => is_open(rules, currency, now))
+  expect booking.currency == currency.code and booking.per == currency.per
+  expect booking.open == beat * open.size
+  if open.is_empty() {
+    expect booking.outcome == :closed and booking.direct is none and booking.cross is none
+    return
+  }
+
+  direct = attempt(rules, log, open, beat, [currency.code, rules.home])
   cross = if currency.code == rules.via or rules.via == rules.home {
     none
   } else {
-    attempt(rules, log, period, beat, [currency.code, rules.via, rules.home])
+    attempt(rules, log, open, beat, [currency.code, rules.via, rules.home])
   }
 
-  expect booking.currency == currency.code and booking.per == currency.per
   expect booking.direct == direct?.evidence and booking.cross == cross?.evidence
 
   exact = direct?.rate else cross?.rate
@@ -238,6 +262,45 @@ fn random_rules(edit rng: random.Rng, beat: Duration) -> Rules {
   }
 }
 
+// Gives the rules a calendar whose sessions open and close on beats, and returns a local midnight
+// for the run to be around.
+fn add_calendar(edit rules: Rules, edit rng: random.Rng, beat: Duration) -> Moment {
+  date = time.Date.from_day_number(if rng.chance(0.2) { 0 } else { rng.below(2_900_000) })
+  utc_offset = 15m * rng.between(-48, 56)
+
+  // Each beat from the run's start may be in a session, for up to a week.
+  var sessions = List<Session>(), was_open = false
+  for n in -20..min(120, 168h / beat - 20) {
+    local = date.start_of_day() + beat * n
+    today = time.date(local)
+    opens = local - today.start_of_day()
+    is_in_session = rng.chance(if was_open { 0.85 } else { 0.3 })
+    if is_in_session and was_open and opens > 0s and rng.chance(0.8) {
+      sessions[sessions.size - 1].closes += beat
+    } else if is_in_session {
+      sessions.push(Session { weekday: today.weekday(), opens, closes: opens + beat })
+    }
+
+    was_open = is_in_session
+  }
+
+  rng.shuffle(edit sessions)
+  if not sessions.is_empty() {
+    rules.calendar = Calendar { utc_offset, sessions, holidays: random_holidays(edit rng, date) }
+    for edit currency in rules.currencies { currency.holidays = random_holidays(edit rng, date) }
+  }
+
+  date.start_of_day() - utc_offset
+}
+
+fn random_holidays(edit rng: random.Rng, near: time.Date) -> List<Holiday> {
+  List
+    .filled_by(rng.below(4), _ => near.plus_days(rng.between(-5, 10)))
+    .filter_map(date => date)
+    .filter(date => date.year >= 1970)
+    .map(date => Holiday { year: date.year, month: date.month, day: date.day })
+}
+
 // Prices are mostly on a coarse grid, so that there are ties. Some spreads are near the limits, and
 // some stamps are too far from `now`.
 fn random_quote(edit rng: random.Rng, rules: Rules, now: Moment, beat: Duration) -> Logged {
@@ -258,11 +321,12 @@ fn random_period(edit rng: random.Rng, after: Moment, beat: Duration) -> Period 
 }
 
 // Runs three periods, and returns their outcomes.
-fn run_against_model(seed: Int) -> List<Outcome> {
+fn run_against_model(seed: Int, has_calendar: Bool = false) -> List<Outcome> {
   var rng = random.new(seed)
   beat = beat_lengths[rng.below(beat_lengths.size)]
-  rules = random_rules(edit rng, beat)
-  var now = Moment.epoch() - beat * 20, period = random_period(edit rng, now, beat)
+  var rules = random_rules(edit rng, beat)
+  origin = if has_calendar { add_calendar(edit rules, edit rng, beat) } else { Moment.epoch() }
+  var now = origin - beat * 20, period = random_period(edit rng, now, beat)
   var builder = Builder.new(rules, period), log = List<Logged>(), outcomes = List<Outcome>()
   for _ in 0..3 {
     closing_time = period.end + rules.max_skew + beat * rng.below(6)
@@ -310,6 +374,11 @@ test "every report agrees with the model" (seed: Int) {
   _ = run_against_model(seed)
 }
 
+test "every report agrees with the model, under a calendar" (seed: Int) {
+  set_time_limit(120s)
+  _ = run_against_model(seed, has_calendar: true)
+}
+
 test "the random runs reach every outcome" {
   set_time_limit(120s)
   outcomes = List.filled_by(40, seed => run_against_model(seed)).flat_map(run => run)
@@ -317,4 +386,14 @@ test "the random runs reach every outcome" {
   expect outcomes.count(outcome => outcome is :cross(_)) >= 10
   expect outcomes.count(outcome => outcome is :too_thin) >= 50
   expect outcomes.has(:out_of_range)
+}
+
+test "the random runs under a calendar are often open, and often closed" {
+  set_time_limit(120s)
+  outcomes =
+    List.filled_by(40, seed => run_against_model(seed, has_calendar: true)).flat_map(run => run)
+  expect outcomes.count(outcome => outcome is :direct(_)) >= 50
+  expect outcomes.count(outcome => outcome is :cross(_)) >= 10
+  expect outcomes.count(outcome => outcome is :too_thin) >= 50
+  expect outcomes.count(outcome => outcome is :closed) >= 30
 }
