@@ -93,3 +93,6 @@ dist/load
 
 build backlog
 dist/backlog
+
+build month
+dist/month

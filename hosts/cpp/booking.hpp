@@ -42,7 +42,25 @@ struct Pair {
   std::optional<Percent> max_spread = std::nullopt;
 };
 
-struct Currency { std::string code; std::int64_t per; int places; };
+enum class Weekday { monday = 1, tuesday, wednesday, thursday, friday, saturday, sunday };
+
+struct Holiday { int year, month, day; };
+
+struct Calendar {
+  // `opens` and `closes` count from local midnight.
+  struct Session { Weekday weekday; Duration opens, closes; };
+
+  Duration utc_offset;
+  std::vector<Session> sessions;
+  std::vector<Holiday> holidays = {};
+};
+
+struct Currency {
+  std::string code;
+  std::int64_t per;
+  int places;
+  std::vector<Holiday> holidays = {};
+};
 
 struct Rules {
   std::string home, via;
@@ -52,6 +70,7 @@ struct Rules {
   Percent min_coverage;
   Rounding rounding;
   Duration max_skew;
+  std::optional<Calendar> calendar = std::nullopt;
 };
 
 struct Period { Time start, end; };
@@ -72,6 +91,7 @@ enum class Outcome {
   out_of_range = booking_Outcome_out_of_range,
   direct = booking_Outcome_direct,
   cross = booking_Outcome_cross,
+  closed = booking_Outcome_closed,
 };
 
 struct Rate { Amount value; std::string text; };
@@ -90,6 +110,7 @@ struct Booking {
   Outcome outcome;
   std::optional<Rate> rate;  // There is one if the outcome is direct or cross.
   std::optional<Evidence> direct, cross;
+  Duration open = {};
 };
 
 struct Report { Period period; std::vector<Booking> bookings; };
@@ -109,6 +130,12 @@ inline booking_Text lend(const std::string &text) { return {text.data(), text.si
 
 inline booking_Bytes lend_bytes(std::string_view text) {
   return {reinterpret_cast<const std::uint8_t *>(text.empty() ? "" : text.data()), text.size()};
+}
+
+inline std::vector<booking_Holiday> raw_holidays(const std::vector<Holiday> &holidays) {
+  std::vector<booking_Holiday> raw;
+  for (const Holiday &holiday : holidays) raw.push_back({holiday.year, holiday.month, holiday.day});
+  return raw;
 }
 
 // A time outside the library's range would stop the call, and so lose the Builder.
@@ -144,8 +171,8 @@ inline Report from(const booking_Report &raw) {
     std::optional<Rate> rate;
     if (outcome == Outcome::direct) rate = from(item.outcome.direct);
     if (outcome == Outcome::cross) rate = from(item.outcome.cross);
-    report.bookings.push_back(
-        {from(item.currency), item.per, outcome, rate, from(item.direct), from(item.cross)});
+    report.bookings.push_back({from(item.currency), item.per, outcome, rate, from(item.direct),
+                               from(item.cross), Duration{item.open}});
   }
   return report;
 }
@@ -172,6 +199,9 @@ class Builder {
     std::vector<booking_Text> banks;
     std::vector<booking_Pair> pairs;
     std::vector<booking_Currency> currencies;
+    std::vector<std::vector<booking_Holiday>> own_holidays;
+    std::vector<booking_Holiday> holidays;
+    std::vector<booking_Session> sessions;
     for (const std::string &bank : rules.banks) banks.push_back(lend(bank));
     for (const Pair &pair : rules.pairs) {
       booking_Decimal2OrNone max_spread{};
@@ -179,8 +209,10 @@ class Builder {
       pairs.push_back({lend(pair.name), pair.max_age.count(), pair.max_deviation.hundredths,
                        pair.min_banks, max_spread});
     }
+    own_holidays.reserve(rules.currencies.size());
     for (const Currency &currency : rules.currencies) {
-      currencies.push_back({lend(currency.code), currency.per, currency.places});
+      auto &own = own_holidays.emplace_back(detail::raw_holidays(currency.holidays));
+      currencies.push_back({lend(currency.code), currency.per, currency.places, {own.data(), own.size(), 0}});
     }
 
     booking_Rules raw{};
@@ -192,6 +224,16 @@ class Builder {
     raw.min_coverage = rules.min_coverage.hundredths;
     raw.rounding = static_cast<booking_Rounding>(rules.rounding);
     raw.max_skew = rules.max_skew.count();
+    if (rules.calendar) {
+      for (const Calendar::Session &session : rules.calendar->sessions) {
+        sessions.push_back({static_cast<int>(session.weekday), session.opens.count(), session.closes.count()});
+      }
+      holidays = detail::raw_holidays(rules.calendar->holidays);
+      raw.calendar.is_some = true;
+      raw.calendar.value.utc_offset = rules.calendar->utc_offset.count();
+      raw.calendar.value.sessions = {sessions.data(), sessions.size(), 0};
+      raw.calendar.value.holidays = {holidays.data(), holidays.size(), 0};
+    }
     const booking_Period period{detail::moment(first.start), detail::moment(first.end)};
 
     // This call stops if a name isn't UTF-8, or a duration is out of range.

@@ -59,6 +59,7 @@ static void test_every_outcome_arrives_with_its_evidence() {
 
   const Booking &dollar = report.bookings[0], &euro = report.bookings[1];
   EXPECT(dollar.currency == "USD" && dollar.per == 100 && dollar.outcome == Outcome::direct);
+  EXPECT(dollar.open == 60s);
   EXPECT(dollar.rate->text == "15025" && !dollar.cross && dollar.direct->exclusions.size() == 1);
   const Exclusion &excluded = dollar.direct->exclusions[0];
   EXPECT(excluded.bank == "千鳥" && excluded.pair == "USD/JPY");
@@ -200,6 +201,72 @@ static void test_currencies_and_prices_arrive() {
   EXPECT(dong.rate->text == "367647.058820083" && dong.rate->value.billionths == 367'647'058'820'083);
 }
 
+// Monday 4 January 2027 begins at this time in UTC.
+static const Time monday{1'799'020'800s};
+
+static std::vector<Booking> book_silence(const Rules &rules, Period period) {
+  return Builder(rules, period).close(period.end + 2s, {period.end, period.end + 1s}).bookings;
+}
+
+static void test_the_offset_and_each_weekdays_sessions_arrive() {
+  const Weekday week[] = {Weekday::monday, Weekday::tuesday,  Weekday::wednesday, Weekday::thursday,
+                          Weekday::friday, Weekday::saturday, Weekday::sunday};
+  Rules rules = sample_rules();
+  for (const Duration offset : {Duration{-12h}, Duration{5h + 45min}, Duration{14h}}) {
+    for (int day = 0; day < 7; day++) {
+      rules.calendar = Calendar{offset, {{week[day], 13h, 24h}, {week[day], 9h + 1us, 12h + 7us}}};
+      const Time midnight = monday + day * 24h - offset, opens = midnight + 9h + 1us;
+      EXPECT(book_silence(rules, {midnight - 24h, opens})[0].outcome == Outcome::closed);
+      EXPECT(book_silence(rules, {midnight - 24h, opens + 1us})[0].open == 1us);
+      EXPECT(book_silence(rules, {midnight, midnight + 168h})[0].open == 14h + 6us);
+    }
+  }
+}
+
+static void test_everyones_holidays_arrive() {
+  Rules rules = sample_rules();
+  rules.calendar = Calendar{9h, {{Weekday::monday, 9h, 10h}, {Weekday::tuesday, 9h, 11h}, {Weekday::friday, 9h, 13h}}};
+  rules.calendar->holidays = {{2028, 2, 29}, {2027, 1, 8}};
+  rules.currencies[0].holidays = {{2027, 1, 4}};
+  rules.currencies[1].holidays = {{2027, 1, 5}, {2027, 1, 4}};
+  rules.currencies[3].holidays = {{2027, 1, 5}};
+  const std::vector<Booking> bookings = book_silence(rules, {monday - 9h, monday + 159h});
+  EXPECT(bookings[0].open == 2h && bookings[2].open == 3h && bookings[3].open == 1h);
+  EXPECT(bookings[0].outcome == Outcome::too_thin && bookings[0].direct->exclusions.at(0).stale == 2h);
+
+  const Booking &euro = bookings[1];
+  EXPECT(euro.outcome == Outcome::closed && euro.open == 0s && !euro.rate && !euro.direct && !euro.cross);
+}
+
+// A caller may have logged an outcome by its number.
+static_assert(static_cast<int>(Outcome::too_thin) == 0 && static_cast<int>(Outcome::cross) == 3);
+
+static void test_a_bad_calendar_throws() {
+  Rules rules = sample_rules();
+  const auto refusal = [&](const std::optional<Calendar> &calendar) {
+    rules.calendar = calendar;
+    return complaint([&] { Builder(rules, first_minute); });
+  };
+  const Calendar::Session session{Weekday::monday, 0h, 24h};
+  for (const Duration offset : {14h + 1us, -12h - 1us}) {
+    EXPECT(refusal(Calendar{offset, {session}}) == "the calendar needs a utc_offset from -12 to +14 hours");
+  }
+  EXPECT(refusal(Calendar{}) == "the calendar has no sessions");
+  EXPECT(refusal(Calendar{9h, {session, session}}) == "sessions on Monday overlap");
+  EXPECT(refusal(Calendar{9h, {{Weekday{}, 9h, 17h}}}) ==
+         "sessions need a weekday from 1 for Monday to 7 for Sunday, and not 0");
+  EXPECT(refusal(Calendar{9h, {{Weekday::friday, 9h, 24h + 1us}}}) ==
+         "sessions on Friday have to open and close from 0:00 to 24:00");
+  EXPECT(refusal(Calendar{Duration::max(), {session}}) != "");
+  EXPECT(refusal(Calendar{9h, {session}, {{INT32_MIN, INT32_MAX, -1}}}) ==
+         "the calendar's holidays have -2147483648-2147483647--1, which isn't a date from 1970 to 9999");
+
+  rules.currencies[1].holidays = {{2027, 4, 31}};
+  EXPECT(refusal(Calendar{9h, {session}}) == "EUR's holidays have 2027-04-31, which isn't a date from 1970 to 9999");
+  rules.currencies[1].holidays = {{2027, 1, 4}};
+  EXPECT(refusal(std::nullopt) == "EUR's holidays have 2027-01-04, but there's no calendar");
+}
+
 static void test_garbage_from_a_bank_is_refused() {
   Builder builder(sample_rules(), first_minute);
   const Amount one{1}, two{2}, lowest{INT64_MIN}, highest{INT64_MAX};
@@ -273,6 +340,9 @@ int main() {
   test_each_pairs_max_spread_arrives();
   test_max_skew_and_the_clock_arrive();
   test_currencies_and_prices_arrive();
+  test_the_offset_and_each_weekdays_sessions_arrive();
+  test_everyones_holidays_arrive();
+  test_a_bad_calendar_throws();
   test_garbage_from_a_bank_is_refused();
   test_a_callers_mistake_throws();
   test_banks_push_from_their_own_threads();
