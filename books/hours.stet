@@ -35,8 +35,30 @@ spec fn is_ascending(days: [Int]) -> Bool {
   }
 }
 
+// The hours have just the calendar's offset and sessions, and just its holidays and those others.
+pub spec fn Hours.is_for(self, calendar: Calendar, own_holidays: [Holiday]) -> Bool {
+  opaque
+  @offset == calendar.utc_offset.micros()
+    and every n, sessions in @week { are_those_on(sessions, n + 1, calendar.sessions) }
+    and every day: Int {
+      @days_off.has(day)
+        == (calendar.holidays.any(holiday => holiday.falls_on(day))
+          or own_holidays.any(holiday => holiday.falls_on(day)))
+    }
+}
+
+spec fn are_those_on(sessions: [Session], weekday: Int, all: [Session]) -> Bool {
+  every session in sessions { session.weekday == weekday and all.has(session) }
+    and every session in all {
+      if session.weekday == weekday { sessions.has(session) }
+    }
+}
+
 // Returns none if the rules have no calendar.
 pub fn Hours.of(rules: Rules, currency: Currency) -> Hours? fails BadRules {
+  claim succeeds == rules.has_sound_hours(currency)
+  claim if succeeds { are_hours_of(result, rules, currency) }
+
   if rules.calendar is none and currency.holidays.first() is some(holiday) {
     reject("{currency.code}'s holidays have {holiday}, but there's no calendar")
   }
@@ -46,7 +68,15 @@ pub fn Hours.of(rules: Rules, currency: Currency) -> Hours? fails BadRules {
   hours
 }
 
+pub spec fn are_hours_of(hours: Hours?, rules: Rules, currency: Currency) -> Bool {
+  calendar = rules.calendar else return hours is none
+  hours is some(found) and found.is_for(calendar, currency.holidays)
+}
+
 pub fn Hours.new(calendar: Calendar) -> Hours fails BadRules {
+  claim succeeds == calendar.is_sound()
+  claim if succeeds { result.is_for(calendar, []) }
+
   if not -12h <= calendar.utc_offset <= 14h {
     reject("the calendar needs a utc_offset from -12 to +14 hours")
   }
@@ -65,6 +95,15 @@ pub fn Hours.new(calendar: Calendar) -> Hours fails BadRules {
 }
 
 fn Hours.add_holidays(edit self, holidays: [Holiday], owner: Str) fails BadRules {
+  claim succeeds == holidays.all(holiday => holiday.is_real())
+  claim @offset == old @offset and @week == old @week
+  claim if succeeds {
+    every day: Int {
+      @days_off.has(day)
+        == ((old @days_off).has(day) or holidays.any(holiday => holiday.falls_on(day)))
+    }
+  }
+
   @days_off = (@days_off + holidays.map(holiday => day_of(holiday, owner))).sorted()
 }
 
@@ -87,6 +126,13 @@ fn check_session(session: Session) fails BadRules {
 
 fn sessions_on(weekday: Int, all: [Session]) -> List<Session> fails BadRules {
   require 1 <= weekday <= 7
+  proved require every session in all { 0s <= session.opens < session.closes <= 24h }
+
+  claim succeeds == every j in 0..all.size {
+    every i in 0..j { not (all[i].weekday == weekday and all[i].overlaps(all[j])) }
+  }
+
+  claim if succeeds { are_in_order(result) and are_those_on(result, weekday, all) }
 
   sessions = all.filter(session => session.weekday == weekday).sorted_by(session => session.opens)
   for i in 1..sessions.size {
@@ -106,11 +152,28 @@ fn day_of(holiday: Holiday, owner: Str) -> Int fails BadRules {
   reject("{owner}'s holidays have {holiday}, which isn't a date from 1970 to 9999")
 }
 
+pub spec fn Hours.is_open(self, now: Int) -> Bool {
+  local = now + @offset
+  day = local.floor_div(day_length)
+  not @days_off.has(day)
+    and @week[(day + 3).floor_mod(7)].any(session => session.holds(local.floor_mod(day_length)))
+}
+
+// Checking and sorting a calendar doesn't change what it means.
+pub proof fn hours_are_right(hours: Hours, calendar: Calendar, own_holidays: [Holiday], now: Int) {
+  require hours.is_for(calendar, own_holidays)
+
+  claim hours.is_open(now) == calendar.is_open(own_holidays, now)
+}
+
 // A time throughout which it's open, or throughout which it's closed. It ends just before `until`.
 pub data Spell { is_open: Bool, until: Int }
 
 // Returns whether it's open at `now`, and the next opening, closing or midnight.
 pub fn Hours.spell_at(self, now: Instant) -> Spell {
+  claim now < result.until
+  claim every later in now..result.until { @is_open(later) == result.is_open }
+
   local = now + @offset
   day = local.floor_div(day_length)
   since_midnight = local.floor_mod(day_length)

@@ -63,6 +63,16 @@ pub data Currency {
   holidays: List<Holiday> = [],
 }
 
+pub spec fn Rules.is_open(self, currency: Currency, now: Int) -> Bool {
+  calendar = @calendar else return true
+  calendar.is_open(currency.holidays, now)
+}
+
+pub spec fn Rules.has_sound_hours(self, currency: Currency) -> Bool {
+  calendar = @calendar else return currency.holidays.size == 0
+  calendar.is_sound() and every holiday in currency.holidays { holiday.is_real() }
+}
+
 pub data BadRules { message: Text }
 
 pub fn reject(take message: Text) -> never fails BadRules { fail BadRules { message } }
