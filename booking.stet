@@ -11,9 +11,9 @@ import ./books/agreement {
   tally_grows, tally_has_room,
 }
 import ./books/hours { Hours }
-import ./books/ledger { Entry, Ledger, none_covered, one_entry_more, still_latest }
+import ./books/ledger { Entry, Ledger, none_covered, one_entry_more, open_time, still_latest }
 import ./books/path { step }
-import ./books/report { Period, Report }
+import ./books/report { Outcome, Period, Report }
 import ./books/rules { BadRules, Rules, all_differ }
 import ./books/statement { is_booking, is_report, same_report }
 import ./books/tally { Tally, follows_coverage }
@@ -229,7 +229,7 @@ fn Builder.report(self) -> Report {
   claim every booking in result.bookings { follows_coverage(booking, @min_coverage) }
 
   // No microsecond was counted twice.
-  prove every tally in @tallies { tally.fits_in(tally.open) }
+  prove every tally in @tallies { tally.fits(@rules) }
 
   bookings = @tallies.map(tally => tally.booking(@rules, @min_coverage))
   prove every i, booking in bookings {
@@ -254,7 +254,11 @@ fn Builder.settle(edit self, until: Instant) {
 
   claim @settled == until and @period == old @period and @taken == old @taken
 
-  while @settled < until { @settle_stretch(@next_change(until)) }
+  while @settled < until {
+    decreases until - @settled
+
+    @settle_stretch(@next_change(until))
+  }
 }
 
 // Where the time that's still to be counted begins. Time before the period's start isn't counted,
@@ -263,6 +267,11 @@ fn Builder.counted_until(self) -> Instant { max(@settled, @period.start.micros()
 
 // Returns when some currency may next open or close, but no later than `limit`.
 fn Builder.next_change(self, limit: Instant) -> Instant {
+  require @settled < limit
+
+  claim @settled < result <= limit
+  claim every tally in @tallies { tally.is_steady(@counted_until(), result) }
+
   from = @counted_until()
   if limit <= from { return limit }
 
@@ -274,6 +283,7 @@ fn Builder.next_change(self, limit: Instant) -> Instant {
 // Settles a stretch of time inside which no currency opens or closes.
 fn Builder.settle_stretch(edit self, until: Instant) {
   require @settled <= until <= @period.end.micros()
+  proved require every tally in @tallies { tally.is_steady(@counted_until(), until) }
 
   claim @settled == until and @period == old @period and @taken == old @taken
 
@@ -286,16 +296,33 @@ fn Builder.settle_stretch(edit self, until: Instant) {
       survey_is_right(@markets, ledger, @settled, pair, from, until)
     }
 
-    prove every tally in @tallies { tally.has_room(surveys, until - from) } by {
-      tally_has_room(tally, surveys, ledger, @period.start.micros(), from, until)
+    prove every i, tally in @tallies { tally.has_room(surveys, until - from) } by {
+      tally_has_room(
+        tally,
+        surveys,
+        ledger,
+        @rules.currencies[i],
+        @period.start.micros(),
+        from,
+        until,
+      )
     }
 
     for edit tally in @tallies { tally.record(surveys, from, until) }
 
     prove every i, tally in @tallies {
-      both_count(tally, ledger, @period.start.micros(), until)
+      both_count(tally, ledger, @rules.currencies[i], @period.start.micros(), until)
     } by {
-      tally_grows((old @tallies)[i], tally, surveys, ledger, @period.start.micros(), from, until)
+      tally_grows(
+        (old @tallies)[i],
+        tally,
+        surveys,
+        ledger,
+        @rules.currencies[i],
+        @period.start.micros(),
+        from,
+        until,
+      )
     }
   }
 

@@ -14,14 +14,20 @@ pub proof fn no_rate_without_quotes(report: Report, ledger: Ledger, period: Peri
         and entry.tick.at + pair.max_age.micros() <= period.start.micros())
   }
 
-  claim report.bookings.all(booking => booking.outcome is :too_thin)
+  claim every booking in report.bookings {
+    booking.outcome == if booking.open > 0s { Outcome.too_thin } else { :closed }
+  }
 
   from = period.start.micros()
   to = period.end.micros()
-  prove every pair in 0..ledger.rules.pairs.size {
-    every partner in 0..ledger.rules.pairs.size { ledger.covered(pair, partner, from, to) == 0 }
+  prove every currency in ledger.rules.currencies {
+    every pair in 0..ledger.rules.pairs.size {
+      every partner in 0..ledger.rules.pairs.size {
+        ledger.covered(currency, pair, partner, from, to) == 0
+      }
+    }
   } by {
-    none_covered(ledger, pair, partner, from, to)
+    none_covered(ledger, currency, pair, partner, from, to)
   }
 }
 
@@ -54,14 +60,16 @@ pub fn pulled_side_is_refused(take builder: Builder, quote: Quote, now: Moment) 
 }
 
 // Unless `via` is `home`, no cross is silently off: each currency that has a pair with `via` has a
-// cross in every report.
+// cross in every report in which it has open time.
 pub proof fn no_cross_is_off(builder: Builder, report: Report, period: Period) {
   spec rules = builder.rules
 
   require is_report(report, builder.ledger(), period), rules.via != rules.home
 
   claim every i, currency in rules.currencies {
-    if step(rules, currency.code, rules.via) is not none { report.bookings[i].cross is not none }
+    if step(rules, currency.code, rules.via) is not none and report.bookings[i].open > 0s {
+      report.bookings[i].cross is not none
+    }
   }
 }
 

@@ -1,11 +1,11 @@
 // How the builder's parts stand for a Ledger, and the lemmas that keep them so.
 
-import ./ledger { Entry, Ledger, latest, one_more, only_mids_matter }
+import ./ledger { Entry, Ledger, latest, one_more, only_mids_matter, open_time }
 import ./report { Booking, Evidence }
 import ./route { Route, exclusions_of }
-import ./rules { Currency }
+import ./rules { Currency, Rules }
 import ./statement { digits, exclusions, is_booking, is_evidence, times_left_out, time_on }
-import ./tally { Tally }
+import ./tally { Tally, tally_keeps_hours }
 import /pricing/average { one_more_shared, shared_time, shared_total }
 import /pricing/consensus { Standing }
 import /pricing/market { Market, Survey }
@@ -27,7 +27,8 @@ pub spec fn remembers(markets: [Market], ledger: Ledger, since: Instant) -> Bool
   }
 }
 
-// The survey has the ledger's prices and exclusions for a pair, over a stretch of time.
+// The survey has the ledger's prices and exclusions for a pair, over a stretch of time, whether
+// that's open or closed.
 pub spec fn describes(
   survey: Survey,
   ledger: Ledger,
@@ -39,9 +40,22 @@ pub spec fn describes(
     and every now in from..to { price_at(survey.spans, now) == ledger.price(pair, now) }
     and survey.left_out.size == ledger.rules.banks.size
     and every bank, left_out in survey.left_out {
-      left_out.stale == ledger.time_as(:stale, pair, bank, from, to)
-        and left_out.stray == ledger.time_as(:stray, pair, bank, from, to)
+      left_out.stale == clock_time_as(ledger, :stale, pair, bank, from, to)
+        and left_out.stray == clock_time_as(ledger, :stray, pair, bank, from, to)
     }
+}
+
+spec fn clock_time_as(
+  ledger: Ledger,
+  standing: Standing,
+  pair: Int,
+  bank: Int,
+  from: Int,
+  to: Int,
+) -> Int {
+  claim 0 <= result <= max(to - from, 0)
+
+  range_list(from, to).count(now => ledger.standing(pair, bank, now) == standing)
 }
 
 proof fn same_verdict(markets: [Market], ledger: Ledger, since: Instant, pair: Int, now: Instant) {
@@ -70,65 +84,75 @@ pub proof fn survey_is_right(
   }
 }
 
-// The route's totals count each of the ledger's microseconds in that time once.
-pub spec fn counts(route: Route, ledger: Ledger, from: Int, to: Int) -> Bool {
+// The route's totals count each of the currency's open microseconds in that time once.
+pub spec fn counts(route: Route, ledger: Ledger, currency: Currency, from: Int, to: Int) -> Bool {
   opaque
   every i, leg in route.legs {
     partner = route.legs[route.legs.size - 1 - i].pair
-    leg.factor.average.time == ledger.covered(leg.pair, partner, from, to)
-      and leg.factor.average.total == ledger.total(leg.pair, partner, from, to)
+    leg.factor.average.time == ledger.covered(currency, leg.pair, partner, from, to)
+      and leg.factor.average.total == ledger.total(currency, leg.pair, partner, from, to)
       and leg.left_out.size == ledger.rules.banks.size
       and every bank, left_out in leg.left_out {
-        left_out.stale == ledger.time_as(:stale, leg.pair, bank, from, to)
-          and left_out.stray == ledger.time_as(:stray, leg.pair, bank, from, to)
+        left_out.stale == ledger.time_as(currency, :stale, leg.pair, bank, from, to)
+          and left_out.stray == ledger.time_as(currency, :stray, leg.pair, bank, from, to)
       }
   }
 }
 
-pub spec fn both_count(tally: Tally, ledger: Ledger, from: Int, to: Int) -> Bool {
-  (if tally.direct is some(route) { counts(route, ledger, from, to) })
-    and (if tally.cross is some(route) { counts(route, ledger, from, to) })
+pub spec fn both_count(
+  tally: Tally,
+  ledger: Ledger,
+  currency: Currency,
+  from: Int,
+  to: Int,
+) -> Bool {
+  tally.open == open_time(ledger.rules, currency, from, to)
+    and (if tally.direct is some(route) { counts(route, ledger, currency, from, to) })
+    and (if tally.cross is some(route) { counts(route, ledger, currency, from, to) })
 }
 
 pub spec fn all_count(tallies: [Tally], ledger: Ledger, from: Int, to: Int) -> Bool {
-  every tally in tallies { both_count(tally, ledger, from, to) }
+  tallies.size == ledger.rules.currencies.size and every i, tally in tallies {
+    both_count(tally, ledger, ledger.rules.currencies[i], from, to)
+  }
 }
 
 proof fn totals_grow(
   own: [Span],
   other: [Span],
   ledger: Ledger,
+  currency: Currency,
   pair: Int,
   partner: Int,
   start: Int,
   from: Int,
   to: Int,
 ) {
-  require start <= from <= to
+  require start <= from <= to, every now in from..to { ledger.rules.is_open(currency, now) }
   require every now in from..to { price_at(own, now) == ledger.price(pair, now) }
   require every now in from..to { price_at(other, now) == ledger.price(partner, now) }
   decreases to - from
 
-  claim ledger.covered(pair, partner, start, to)
-    == ledger.covered(pair, partner, start, from) + shared_time(own, other, from, to)
-  claim ledger.total(pair, partner, start, to)
-    == ledger.total(pair, partner, start, from) + shared_total(own, other, from, to)
+  claim ledger.covered(currency, pair, partner, start, to)
+    == ledger.covered(currency, pair, partner, start, from) + shared_time(own, other, from, to)
+  claim ledger.total(currency, pair, partner, start, to)
+    == ledger.total(currency, pair, partner, start, from) + shared_total(own, other, from, to)
 
   if from < to {
-    totals_grow(own, other, ledger, pair, partner, start, from, to - 1)
-    one_more(ledger, pair, partner, start, to - 1)
+    totals_grow(own, other, ledger, currency, pair, partner, start, from, to - 1)
+    one_more(ledger, currency, pair, partner, start, to - 1)
     one_more_shared(own, other, from, to - 1)
   }
 }
 
-proof fn times_grow(ledger: Ledger, pair: Int, start: Int, from: Int, to: Int) {
-  require start <= from <= to
+proof fn times_grow(ledger: Ledger, currency: Currency, pair: Int, start: Int, from: Int, to: Int) {
+  require start <= from <= to, every now in from..to { ledger.rules.is_open(currency, now) }
 
   claim every bank in 0..ledger.rules.banks.size {
     every standing: Standing {
-      ledger.time_as(standing, pair, bank, start, to)
-        == ledger.time_as(standing, pair, bank, start, from)
-          + ledger.time_as(standing, pair, bank, from, to)
+      ledger.time_as(currency, standing, pair, bank, start, to)
+        == ledger.time_as(currency, standing, pair, bank, start, from)
+          + clock_time_as(ledger, standing, pair, bank, from, to)
     }
   }
 }
@@ -138,33 +162,119 @@ proof fn route_grows(
   after: Route,
   surveys: [Survey],
   ledger: Ledger,
+  currency: Currency,
   start: Int,
   from: Instant,
   to: Instant,
 ) {
   require start <= from <= to,
     every pair, survey in surveys { describes(survey, ledger, pair, from, to) }
-  require counts(before, ledger, start, from), after.is_after_recording(before, surveys, from, to)
+  require every now in from..to { ledger.rules.is_open(currency, now) }
+  require counts(before, ledger, currency, start, from),
+    after.is_after_recording(before, surveys, from, to)
 
-  claim counts(after, ledger, start, to)
+  claim counts(after, ledger, currency, start, to)
 
   first = before.legs[0].pair
   last = before.legs[before.legs.size - 1].pair
-  totals_grow(surveys[first].spans, surveys[last].spans, ledger, first, last, start, from, to)
-  totals_grow(surveys[last].spans, surveys[first].spans, ledger, last, first, start, from, to)
-  times_grow(ledger, first, start, from, to)
-  times_grow(ledger, last, start, from, to)
+  totals_grow(
+    surveys[first].spans,
+    surveys[last].spans,
+    ledger,
+    currency,
+    first,
+    last,
+    start,
+    from,
+    to,
+  )
+  totals_grow(
+    surveys[last].spans,
+    surveys[first].spans,
+    ledger,
+    currency,
+    last,
+    first,
+    start,
+    from,
+    to,
+  )
+  times_grow(ledger, currency, first, start, from, to)
+  times_grow(ledger, currency, last, start, from, to)
 }
 
-proof fn route_stays(route: Route, a: Ledger, b: Ledger, from: Int, to: Int) {
-  require a.is_alike(b, from, to), counts(route, a, from, to)
+// Time when the currency is closed adds nothing to any total.
+proof fn closed_adds_nothing(
+  ledger: Ledger,
+  currency: Currency,
+  pair: Int,
+  partner: Int,
+  start: Int,
+  from: Int,
+  to: Int,
+) {
+  require start <= from <= to, every now in from..to { not ledger.rules.is_open(currency, now) }
+  decreases to - from
 
-  claim counts(route, b, from, to)
+  claim ledger.covered(currency, pair, partner, start, to)
+    == ledger.covered(currency, pair, partner, start, from)
+  claim ledger.total(currency, pair, partner, start, to)
+    == ledger.total(currency, pair, partner, start, from)
+  claim every bank in 0..ledger.rules.banks.size {
+    every standing: Standing {
+      ledger.time_as(currency, standing, pair, bank, start, to)
+        == ledger.time_as(currency, standing, pair, bank, start, from)
+    }
+  }
+
+  if from < to {
+    closed_adds_nothing(ledger, currency, pair, partner, start, from, to - 1)
+    one_more(ledger, currency, pair, partner, start, to - 1)
+  }
+}
+
+proof fn route_rests(
+  route: Route,
+  ledger: Ledger,
+  currency: Currency,
+  start: Int,
+  from: Int,
+  to: Int,
+) {
+  require start <= from <= to, every now in from..to { not ledger.rules.is_open(currency, now) }
+  require counts(route, ledger, currency, start, from)
+
+  claim counts(route, ledger, currency, start, to)
 
   first = route.legs[0].pair
   last = route.legs[route.legs.size - 1].pair
-  only_mids_matter(a, b, first, last, from, to)
-  only_mids_matter(a, b, last, first, from, to)
+  closed_adds_nothing(ledger, currency, first, last, start, from, to)
+  closed_adds_nothing(ledger, currency, last, first, start, from, to)
+}
+
+proof fn open_time_grows(
+  rules: Rules,
+  currency: Currency,
+  is_open: Bool,
+  start: Int,
+  from: Int,
+  to: Int,
+) {
+  require start <= from <= to, every now in from..to { rules.is_open(currency, now) == is_open }
+
+  claim open_time(rules, currency, start, to)
+    == open_time(rules, currency, start, from) + if is_open { to - from } else { 0 }
+}
+
+proof fn route_stays(route: Route, a: Ledger, b: Ledger, currency: Currency, from: Int, to: Int) {
+  require a.is_alike(b, from, to), counts(route, a, currency, from, to)
+
+  claim counts(route, b, currency, from, to)
+
+  first = route.legs[0].pair
+  last = route.legs[route.legs.size - 1].pair
+  only_mids_matter(a, b, currency, first, last, from, to)
+  only_mids_matter(a, b, currency, last, first, from, to)
 }
 
 // Totals that hold for one ledger hold for any that's alike.
@@ -173,11 +283,11 @@ pub proof fn tallies_stay(tallies: [Tally], a: Ledger, b: Ledger, from: Int, to:
 
   claim all_count(tallies, b, from, to)
 
-  prove every tally in tallies { both_count(tally, b, from, to) } by {
-    if tally.direct is some(route) { route_stays(route, a, b, from, to) }
+  prove every i, tally in tallies { both_count(tally, b, b.rules.currencies[i], from, to) } by {
+    if tally.direct is some(route) { route_stays(route, a, b, a.rules.currencies[i], from, to) }
 
     // The cross stays for the same reason.
-    if tally.cross is some(route) { route_stays(route, a, b, from, to) }
+    if tally.cross is some(route) { route_stays(route, a, b, a.rules.currencies[i], from, to) }
   }
 }
 
@@ -186,14 +296,14 @@ pub proof fn tally_has_room(
   tally: Tally,
   surveys: [Survey],
   ledger: Ledger,
+  currency: Currency,
   start: Instant,
   from: Instant,
   to: Instant,
 ) {
   require start <= from <= to, surveys.size == ledger.rules.pairs.size
   require every pair, survey in surveys { describes(survey, ledger, pair, from, to) }
-  require both_count(tally, ledger, start, from),
-    any currency in ledger.rules.currencies { tally.is_for(ledger.rules, currency) }
+  require both_count(tally, ledger, currency, start, from), tally.is_for(ledger.rules, currency)
 
   claim tally.has_room(surveys, to - from)
 }
@@ -204,23 +314,35 @@ pub proof fn tally_grows(
   after: Tally,
   surveys: [Survey],
   ledger: Ledger,
+  currency: Currency,
   start: Int,
   from: Instant,
   to: Instant,
 ) {
   require start <= from <= to,
     every pair, survey in surveys { describes(survey, ledger, pair, from, to) }
-  require both_count(before, ledger, start, from),
+  require both_count(before, ledger, currency, start, from),
     after.is_after_recording(before, surveys, from, to)
+  require before.is_for(ledger.rules, currency), before.is_steady(from, to)
 
-  claim both_count(after, ledger, start, to)
+  claim both_count(after, ledger, currency, start, to)
 
+  tally_keeps_hours(before, ledger.rules, currency, from, to)
+  open_time_grows(ledger.rules, currency, before.is_open_at(from), start, from, to)
   if before.direct is some(earlier) and after.direct is some(route) {
-    route_grows(earlier, route, surveys, ledger, start, from, to)
+    if before.is_open_at(from) {
+      route_grows(earlier, route, surveys, ledger, currency, start, from, to)
+    } else {
+      route_rests(route, ledger, currency, start, from, to)
+    }
   }
 
   if before.cross is some(earlier) and after.cross is some(route) {
-    route_grows(earlier, route, surveys, ledger, start, from, to)
+    if before.is_open_at(from) {
+      route_grows(earlier, route, surveys, ledger, currency, start, from, to)
+    } else {
+      route_rests(route, ledger, currency, start, from, to)
+    }
   }
 }
 
@@ -235,18 +357,18 @@ pub proof fn booking_is_right(
   to: Instant,
 ) {
   require from < to, min_coverage == ledger.rules.min_coverage
-  require tally.is_for(ledger.rules, currency), both_count(tally, ledger, from, to)
+  require tally.is_for(ledger.rules, currency), both_count(tally, ledger, currency, from, to)
   require tally.is_shown_by(booking, ledger.rules, min_coverage)
 
   claim is_booking(booking, ledger, currency, from, to)
 
   if tally.direct is some(route) and booking.direct is some(evidence) {
-    evidence_is_right(evidence, route, ledger, from, to)
+    evidence_is_right(evidence, route, ledger, currency, from, to)
     digits_are_right(route, tally.format, ledger, currency, from, to)
   }
 
   if tally.cross is some(route) and booking.cross is some(evidence) {
-    evidence_is_right(evidence, route, ledger, from, to)
+    evidence_is_right(evidence, route, ledger, currency, from, to)
     digits_are_right(route, tally.format, ledger, currency, from, to)
   }
 }
@@ -255,18 +377,22 @@ proof fn evidence_is_right(
   evidence: Evidence,
   route: Route,
   ledger: Ledger,
+  currency: Currency,
   from: Instant,
   to: Instant,
 ) {
   require from < to,
-    counts(route, ledger, from, to),
-    route.is_shown_by(evidence, ledger.rules, to - from)
+    counts(route, ledger, currency, from, to),
+    route.is_shown_by(evidence, ledger.rules, open_time(ledger.rules, currency, from, to))
 
-  claim is_evidence(evidence, ledger, route.path(), from, to)
-  claim evidence.covered.micros() == time_on(ledger, route.path(), from, to)
+  claim is_evidence(evidence, ledger, currency, route.path(), from, to)
+  claim evidence.covered.micros() == time_on(ledger, currency, route.path(), from, to)
 
-  prove every leg in route.legs { leg.left_out == times_left_out(ledger, leg.pair, from, to) }
-  prove evidence.exclusions == exclusions(ledger, route.path(), from, to) by {
+  prove every leg in route.legs {
+    leg.left_out == times_left_out(ledger, currency, leg.pair, from, to)
+  }
+
+  prove evidence.exclusions == exclusions(ledger, currency, route.path(), from, to) by {
     unfold exclusions_of(ledger.rules, route.legs) 3
   }
 }
@@ -279,7 +405,7 @@ proof fn digits_are_right(
   from: Instant,
   to: Instant,
 ) {
-  require counts(route, ledger, from, to), format.rounding == ledger.rules.rounding
+  require counts(route, ledger, currency, from, to), format.rounding == ledger.rules.rounding
   require format.per == currency.per, format.places == currency.places
 
   spec factors = route.legs.map(leg => leg.factor)

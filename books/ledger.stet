@@ -1,7 +1,7 @@
 // What the quotes mean, one microsecond at a time. A Ledger keeps every quote and never settles or
 // forgets, so it's only for proofs. The builder is proved to give the same answers.
 
-import ./rules { Rules }
+import ./rules { Currency, Rules }
 import /pricing/consensus { Quorum, Standing, Verdict, judge }
 import /pricing/tape { Tick }
 import /pricing/units { Median, Mid }
@@ -61,23 +61,54 @@ pub spec fn Ledger.standing(self, pair: Int, bank: Int, now: Int) -> Standing? {
   (try @verdict(pair, now)).standings.get(bank)
 }
 
-// The number of microseconds at which both pairs have a price.
-pub spec fn Ledger.covered(self, pair: Int, partner: Int, from: Int, to: Int) -> Int {
+// The number of microseconds at which the currency is open.
+pub spec fn open_time(rules: Rules, currency: Currency, from: Int, to: Int) -> Int {
   claim 0 <= result <= max(to - from, 0)
 
-  range_list(from, to)
-    .count(now => @price(pair, now) is not none and @price(partner, now) is not none)
+  range_list(from, to).count(now => rules.is_open(currency, now))
+}
+
+// The currency is open, and both pairs have a price.
+pub spec fn Ledger.is_covered(self, currency: Currency, pair: Int, partner: Int, now: Int) -> Bool {
+  @rules.is_open(currency, now)
+    and @price(pair, now) is not none
+    and @price(partner, now) is not none
+}
+
+// The number of microseconds at which that's so.
+pub spec fn Ledger.covered(
+  self,
+  currency: Currency,
+  pair: Int,
+  partner: Int,
+  from: Int,
+  to: Int,
+) -> Int {
+  claim 0 <= result <= open_time(@rules, currency, from, to)
+
+  range_list(from, to).count(now => @is_covered(currency, pair, partner, now))
 }
 
 // The sum of the pair's price at each of those microseconds.
-pub spec fn Ledger.total(self, pair: Int, partner: Int, from: Int, to: Int) -> Int {
-  range_list(from, to)
-    .sum(now => if @price(partner, now) is none { 0 } else { @price(pair, now) else 0 })
+pub spec fn Ledger.total(
+  self,
+  currency: Currency,
+  pair: Int,
+  partner: Int,
+  from: Int,
+  to: Int,
+) -> Int {
+  range_list(from, to).sum(now => if @is_covered(currency, pair, partner, now) {
+    @price(pair, now) else 0
+  } else {
+    0
+  })
 }
 
-// The number of microseconds at which a bank has some standing.
+// The number of the currency's open microseconds at which a bank has some standing.
 pub spec fn Ledger.time_as(
   self,
+  currency: Currency,
   standing: Standing,
   pair: Int,
   bank: Int,
@@ -86,29 +117,40 @@ pub spec fn Ledger.time_as(
 ) -> Int {
   claim 0 <= result <= max(to - from, 0)
 
-  range_list(from, to).count(now => @standing(pair, bank, now) == standing)
+  range_list(from, to)
+    .count(now => @rules.is_open(currency, now) and @standing(pair, bank, now) == standing)
 }
 
 // At each microsecond a bank is counted, stale or a stray, and only one of those. So its times add
-// up to the whole, and none of them is lost or doubled.
-pub proof fn bank_times_add_up(ledger: Ledger, pair: Int, bank: Int, from: Int, to: Int) {
+// up to the open time, and none of them is lost or doubled.
+pub proof fn bank_times_add_up(
+  ledger: Ledger,
+  currency: Currency,
+  pair: Int,
+  bank: Int,
+  from: Int,
+  to: Int,
+) {
   require from <= to, 0 <= bank < ledger.rules.banks.size
   require ledger.rules.pairs.get(pair) is some(limits)
     and limits.min_banks >= 1
     and 0 <= limits.max_deviation <= 100
   decreases to - from
 
-  claim ledger.time_as(:counted, pair, bank, from, to)
-      + ledger.time_as(:stale, pair, bank, from, to)
-      + ledger.time_as(:stray, pair, bank, from, to)
-    == to - from
+  claim ledger.time_as(currency, :counted, pair, bank, from, to)
+      + ledger.time_as(currency, :stale, pair, bank, from, to)
+      + ledger.time_as(currency, :stray, pair, bank, from, to)
+    == open_time(ledger.rules, currency, from, to)
 
-  if from < to { bank_times_add_up(ledger, pair, bank, from, to - 1) }
+  if from < to {
+    bank_times_add_up(ledger, currency, pair, bank, from, to - 1)
+  }
 }
 
 // Two periods that meet have the same totals between them as one that spans both.
 pub proof fn periods_add_up(
   ledger: Ledger,
+  currency: Currency,
   pair: Int,
   partner: Int,
   from: Int,
@@ -118,15 +160,20 @@ pub proof fn periods_add_up(
   require from <= middle <= to
   decreases to - middle
 
-  claim ledger.covered(pair, partner, from, to)
-    == ledger.covered(pair, partner, from, middle) + ledger.covered(pair, partner, middle, to)
-  claim ledger.total(pair, partner, from, to)
-    == ledger.total(pair, partner, from, middle) + ledger.total(pair, partner, middle, to)
+  claim open_time(ledger.rules, currency, from, to)
+    == open_time(ledger.rules, currency, from, middle)
+      + open_time(ledger.rules, currency, middle, to)
+  claim ledger.covered(currency, pair, partner, from, to)
+    == ledger.covered(currency, pair, partner, from, middle)
+      + ledger.covered(currency, pair, partner, middle, to)
+  claim ledger.total(currency, pair, partner, from, to)
+    == ledger.total(currency, pair, partner, from, middle)
+      + ledger.total(currency, pair, partner, middle, to)
 
   if middle < to {
-    periods_add_up(ledger, pair, partner, from, middle, to - 1)
-    one_more(ledger, pair, partner, from, to - 1)
-    one_more(ledger, pair, partner, middle, to - 1)
+    periods_add_up(ledger, currency, pair, partner, from, middle, to - 1)
+    one_more(ledger, currency, pair, partner, from, to - 1)
+    one_more(ledger, currency, pair, partner, middle, to - 1)
   }
 }
 
@@ -139,51 +186,110 @@ pub spec fn Ledger.is_alike(self, other: Ledger, from: Int, to: Int) -> Bool {
   }
 }
 
-// A ledger's totals depend on nothing else, such as how many quotes it has.
-pub proof fn only_mids_matter(a: Ledger, b: Ledger, pair: Int, partner: Int, from: Int, to: Int) {
-  require a.is_alike(b, from, to)
+// The ledgers' rules differ at most in their calendars. Those open the currency for the same part
+// of that time, and the ledgers give each bank the same say in that part.
+pub spec fn Ledger.is_alike_for(
+  self,
+  other: Ledger,
+  currency: Currency,
+  from: Int,
+  to: Int,
+) -> Bool {
+  other.rules == Rules { ..@rules, calendar: other.rules.calendar }
+    and every now in from..to {
+      @rules.is_open(currency, now) == other.rules.is_open(currency, now)
+    }
+    and every pair in 0..@rules.pairs.size {
+      every bank in 0..@rules.banks.size {
+        every now in from..to {
+          if @rules.is_open(currency, now) { @mid(pair, bank, now) == other.mid(pair, bank, now) }
+        }
+      }
+    }
+}
 
-  claim a.covered(pair, partner, from, to) == b.covered(pair, partner, from, to)
-  claim a.total(pair, partner, from, to) == b.total(pair, partner, from, to)
+// A ledger's totals depend on nothing else, such as how many quotes it has, or what was quoted
+// while the currency was closed.
+pub proof fn only_mids_matter(
+  a: Ledger,
+  b: Ledger,
+  currency: Currency,
+  pair: Int,
+  partner: Int,
+  from: Int,
+  to: Int,
+) {
+  require a.is_alike_for(b, currency, from, to)
+
+  claim a.covered(currency, pair, partner, from, to) == b.covered(currency, pair, partner, from, to)
+  claim a.total(currency, pair, partner, from, to) == b.total(currency, pair, partner, from, to)
+  claim open_time(a.rules, currency, from, to) == open_time(b.rules, currency, from, to)
   claim every bank in 0..a.rules.banks.size {
-    a.time_as(:stale, pair, bank, from, to) == b.time_as(:stale, pair, bank, from, to)
-      and a.time_as(:stray, pair, bank, from, to) == b.time_as(:stray, pair, bank, from, to)
+    a.time_as(currency, :stale, pair, bank, from, to)
+        == b.time_as(currency, :stale, pair, bank, from, to)
+      and a.time_as(currency, :stray, pair, bank, from, to)
+        == b.time_as(currency, :stray, pair, bank, from, to)
   }
 
-  same_verdicts(a, b, pair, from, to)
-  same_verdicts(a, b, partner, from, to)
-  same_totals(a, b, pair, partner, from, to)
+  same_verdicts(a, b, currency, pair, from, to)
+  same_verdicts(a, b, currency, partner, from, to)
+  same_totals(a, b, currency, pair, partner, from, to)
 }
 
-proof fn same_verdicts(a: Ledger, b: Ledger, pair: Int, from: Int, to: Int) {
-  require a.is_alike(b, from, to)
+proof fn same_verdicts(a: Ledger, b: Ledger, currency: Currency, pair: Int, from: Int, to: Int) {
+  require a.is_alike_for(b, currency, from, to)
 
-  claim every now in from..to { a.verdict(pair, now) == b.verdict(pair, now) }
+  claim every now in from..to {
+    if a.rules.is_open(currency, now) { a.verdict(pair, now) == b.verdict(pair, now) }
+  }
 }
 
-proof fn same_totals(a: Ledger, b: Ledger, pair: Int, partner: Int, from: Int, to: Int) {
-  require every now in from..to { a.price(pair, now) == b.price(pair, now) }
-  require every now in from..to { a.price(partner, now) == b.price(partner, now) }
+proof fn same_totals(
+  a: Ledger,
+  b: Ledger,
+  currency: Currency,
+  pair: Int,
+  partner: Int,
+  from: Int,
+  to: Int,
+) {
+  require every now in from..to {
+    a.rules.is_open(currency, now) == b.rules.is_open(currency, now)
+  }
+
+  require every now in from..to {
+    if a.rules.is_open(currency, now) {
+      a.price(pair, now) == b.price(pair, now) and a.price(partner, now) == b.price(partner, now)
+    }
+  }
+
   decreases to - from
 
-  claim a.covered(pair, partner, from, to) == b.covered(pair, partner, from, to)
-  claim a.total(pair, partner, from, to) == b.total(pair, partner, from, to)
+  claim a.covered(currency, pair, partner, from, to) == b.covered(currency, pair, partner, from, to)
+  claim a.total(currency, pair, partner, from, to) == b.total(currency, pair, partner, from, to)
 
   if from < to {
-    same_totals(a, b, pair, partner, from, to - 1)
-    one_more(a, pair, partner, from, to - 1)
-    one_more(b, pair, partner, from, to - 1)
+    same_totals(a, b, currency, pair, partner, from, to - 1)
+    one_more(a, currency, pair, partner, from, to - 1)
+    one_more(b, currency, pair, partner, from, to - 1)
   }
 }
 
-pub proof fn one_more(ledger: Ledger, pair: Int, partner: Int, from: Int, now: Int) {
+pub proof fn one_more(
+  ledger: Ledger,
+  currency: Currency,
+  pair: Int,
+  partner: Int,
+  from: Int,
+  now: Int,
+) {
   require from <= now
 
-  spec is_shared = ledger.price(pair, now) is not none and ledger.price(partner, now) is not none
-  claim ledger.covered(pair, partner, from, now + 1)
-    == ledger.covered(pair, partner, from, now) + Int(is_shared)
-  claim ledger.total(pair, partner, from, now + 1)
-    == ledger.total(pair, partner, from, now)
+  spec is_shared = ledger.is_covered(currency, pair, partner, now)
+  claim ledger.covered(currency, pair, partner, from, now + 1)
+    == ledger.covered(currency, pair, partner, from, now) + Int(is_shared)
+  claim ledger.total(currency, pair, partner, from, now + 1)
+    == ledger.total(currency, pair, partner, from, now)
       + if is_shared { ledger.price(pair, now) else 0 } else { 0 }
 }
 
@@ -218,18 +324,25 @@ pub proof fn still_latest(entries: [Entry], pair: Int, bank: Int, then: Int, now
   }
 }
 
-pub proof fn none_covered(ledger: Ledger, pair: Int, partner: Int, from: Int, to: Int) {
+pub proof fn none_covered(
+  ledger: Ledger,
+  currency: Currency,
+  pair: Int,
+  partner: Int,
+  from: Int,
+  to: Int,
+) {
   require every bank in 0..ledger.rules.banks.size {
     every now in from..to { ledger.mid(pair, bank, now) is none }
   }
 
   decreases to - from
 
-  claim ledger.covered(pair, partner, from, to) == 0
+  claim ledger.covered(currency, pair, partner, from, to) == 0
 
   if from < to {
     mids = ledger.mids(pair, to - 1)
     prove mids.filter_map(mid => mid).size == 0
-    none_covered(ledger, pair, partner, from, to - 1)
+    none_covered(ledger, currency, pair, partner, from, to - 1)
   }
 }

@@ -198,9 +198,16 @@ pub spec fn Route.is_shown_by(self, evidence: Evidence, rules: Rules, open: Leng
     and evidence.exclusions == exclusions_of(rules, @legs)
 }
 
+// The rules have a name for each of the route's pairs and banks.
+pub spec fn Route.is_named_in(self, rules: Rules) -> Bool {
+  every leg in @legs {
+    leg.pair < rules.pairs.size and leg.left_out.size <= rules.banks.size
+  }
+}
+
 pub fn Route.evidence(self, rules: Rules, open: Length) -> Evidence {
   require open > 0
-  proved require @covered() <= open
+  proved require @covered() <= open and @is_named_in(rules)
 
   claim @is_shown_by(result, rules, open)
 

@@ -1,6 +1,6 @@
 // What a period's report has to say, given every quote that was taken. Only claims use this.
 
-import ./ledger { Ledger, only_mids_matter }
+import ./ledger { Ledger, only_mids_matter, open_time }
 import ./path { Step, cross_path, direct_path }
 import ./report { Booking, Evidence, Exclusion, Outcome, Period, Rate, Report }
 import ./route { exclusions_on }
@@ -33,80 +33,112 @@ pub spec fn is_booking(
   opaque
   direct = direct_path(ledger.rules, currency.code)
   cross = cross_path(ledger.rules, currency.code)
+  open = open_time(ledger.rules, currency, from, to)
   booking.currency == currency.code
     and booking.per == currency.per
-    and is_evidence(booking.direct, ledger, direct, from, to)
-    and is_evidence(booking.cross, ledger, cross, from, to)
-    and if direct is some(path) and is_enough(ledger, path, from, to) {
+    and booking.open.micros() == open
+    and is_evidence(booking.direct, ledger, currency, direct, from, to)
+    and is_evidence(booking.cross, ledger, currency, cross, from, to)
+    and if open == 0 {
+      booking.outcome is :closed
+    } else if direct is some(path) and is_enough(ledger, currency, path, from, to) {
       is_outcome(booking.outcome, false, digits(ledger, path, currency, from, to), currency.places)
-    } else if cross is some(path) and is_enough(ledger, path, from, to) {
+    } else if cross is some(path) and is_enough(ledger, currency, path, from, to) {
       is_outcome(booking.outcome, true, digits(ledger, path, currency, from, to), currency.places)
     } else {
       booking.outcome is :too_thin
     }
 }
 
-// The number of microseconds at which all of a path's pairs have a price.
-pub spec fn time_on(ledger: Ledger, path: [Step], from: Instant, to: Instant) -> Int {
+// The number of the currency's open microseconds at which all of a path's pairs have a price.
+pub spec fn time_on(
+  ledger: Ledger,
+  currency: Currency,
+  path: [Step],
+  from: Instant,
+  to: Instant,
+) -> Int {
   if path.size == 0 { return 0 }
-  ledger.covered(path[0].pair, path[path.size - 1].pair, from, to)
+  ledger.covered(currency, path[0].pair, path[path.size - 1].pair, from, to)
 }
 
-pub spec fn is_enough(ledger: Ledger, path: [Step], from: Instant, to: Instant) -> Bool {
-  time_on(ledger, path, from, to) * 10_000 >= ledger.rules.min_coverage.units * (to - from)
+pub spec fn is_enough(
+  ledger: Ledger,
+  currency: Currency,
+  path: [Step],
+  from: Instant,
+  to: Instant,
+) -> Bool {
+  time_on(ledger, currency, path, from, to) * 10_000
+    >= ledger.rules.min_coverage.units * open_time(ledger.rules, currency, from, to)
 }
 
 pub spec fn is_evidence(
   evidence: Evidence?,
   ledger: Ledger,
+  currency: Currency,
   path: [Step]?,
   from: Instant,
   to: Instant,
 ) -> Bool {
   opaque
+  open = open_time(ledger.rules, currency, from, to)
+  if open == 0 { return evidence is none }
   steps = path else return evidence is none
-  time = time_on(ledger, steps, from, to)
+  time = time_on(ledger, currency, steps, from, to)
   evidence is some(found)
-    and from < to
     and found.covered.micros() == time
-    and found.coverage.units == time * 10_000 / (to - from)
+    and found.coverage.units == time * 10_000 / open
     and found.pairs.size == steps.size
     and every i, step in steps {
       ledger.rules.pairs.get(step.pair) is some(pair) and found.pairs[i] == pair.name
     }
-    and found.exclusions == exclusions(ledger, steps, from, to)
+    and found.exclusions == exclusions(ledger, currency, steps, from, to)
 }
 
-pub spec fn exclusions(ledger: Ledger, path: [Step], from: Instant, to: Instant) -> [Exclusion] {
+pub spec fn exclusions(
+  ledger: Ledger,
+  currency: Currency,
+  path: [Step],
+  from: Instant,
+  to: Instant,
+) -> [Exclusion] {
   last = path.last() else return []
-  exclusions(ledger, path[..path.size - 1], from, to)
-    + exclusions_on(ledger.rules, last.pair, times_left_out(ledger, last.pair, from, to))
+  exclusions(ledger, currency, path[..path.size - 1], from, to)
+    + exclusions_on(ledger.rules, last.pair, times_left_out(ledger, currency, last.pair, from, to))
 }
 
-pub spec fn times_left_out(ledger: Ledger, pair: Int, from: Instant, to: Instant) -> [LeftOut] {
+pub spec fn times_left_out(
+  ledger: Ledger,
+  currency: Currency,
+  pair: Int,
+  from: Instant,
+  to: Instant,
+) -> [LeftOut] {
   claim result.size == ledger.rules.banks.size
   claim every bank, times in result {
-    times.stale == ledger.time_as(:stale, pair, bank, from, to)
-      and times.stray == ledger.time_as(:stray, pair, bank, from, to)
+    times.stale == ledger.time_as(currency, :stale, pair, bank, from, to)
+      and times.stray == ledger.time_as(currency, :stray, pair, bank, from, to)
   }
 
   range_list(0, ledger.rules.banks.size).map(bank => LeftOut {
-    stale: ledger.time_as(:stale, pair, bank, from, to),
-    stray: ledger.time_as(:stray, pair, bank, from, to),
+    stale: ledger.time_as(currency, :stale, pair, bank, from, to),
+    stray: ledger.time_as(currency, :stray, pair, bank, from, to),
   })
 }
 
 // A step's average price, as a top and a bottom, over the time that it shares with its partner.
-// partner. A price counts in quarters of a billionth.
+// A price counts in quarters of a billionth.
 pub spec fn mean(
   ledger: Ledger,
+  currency: Currency,
   step: Step,
   partner: Step,
   from: Instant,
   to: Instant,
 ) -> (Int, Int) {
-  total = ledger.total(step.pair, partner.pair, from, to)
-  at_par = ledger.covered(step.pair, partner.pair, from, to) * 4_000_000_000
+  total = ledger.total(currency, step.pair, partner.pair, from, to)
+  at_par = ledger.covered(currency, step.pair, partner.pair, from, to) * 4_000_000_000
   if step.is_inverted { (at_par, total) } else { (total, at_par) }
 }
 
@@ -121,10 +153,10 @@ pub spec fn digits(
   opaque
   if path.size == 0 or currency.places < 0 { return 0 }
   (top, bottom) = if path.size == 1 {
-    mean(ledger, path[0], path[0], from, to)
+    mean(ledger, currency, path[0], path[0], from, to)
   } else {
-    first = mean(ledger, path[0], path[1], from, to)
-    second = mean(ledger, path[1], path[0], from, to)
+    first = mean(ledger, currency, path[0], path[1], from, to)
+    second = mean(ledger, currency, path[1], path[0], from, to)
     (first.0 * second.0, first.1 * second.1)
   }
 
@@ -162,7 +194,8 @@ pub proof fn same_report(report: Report, other: Report, a: Ledger, b: Ledger, pe
   }
 }
 
-proof fn same_booking(
+// So do ledgers that are alike for one currency, for that currency's booking.
+pub proof fn same_booking(
   booking: Booking,
   other: Booking,
   a: Ledger,
@@ -172,12 +205,13 @@ proof fn same_booking(
   to: Instant,
 ) {
   require is_booking(booking, a, currency, from, to), is_booking(other, b, currency, from, to)
-  require a.is_alike(b, from, to)
+  require a.is_alike_for(b, currency, from, to)
 
   claim booking == other
 
   direct = direct_path(a.rules, currency.code)
   cross = cross_path(a.rules, currency.code)
+  only_mids_matter(a, b, currency, 0, 0, from, to)
   if direct is some(path) { same_along(a, b, path, currency, from, to) }
   if cross is some(path) { same_along(a, b, path, currency, from, to) }
   prove booking.direct == other.direct
@@ -193,15 +227,16 @@ proof fn same_along(
   from: Instant,
   to: Instant,
 ) {
-  require a.is_alike(b, from, to), 1 <= path.size <= 2
+  require a.is_alike_for(b, currency, from, to), 1 <= path.size <= 2
 
-  claim time_on(a, path, from, to) == time_on(b, path, from, to)
+  claim time_on(a, currency, path, from, to) == time_on(b, currency, path, from, to)
   claim digits(a, path, currency, from, to) == digits(b, path, currency, from, to)
-  claim exclusions(a, path, from, to) == exclusions(b, path, from, to)
+  claim exclusions(a, currency, path, from, to) == exclusions(b, currency, path, from, to)
 
-  only_mids_matter(a, b, path[0].pair, path[path.size - 1].pair, from, to)
-  only_mids_matter(a, b, path[path.size - 1].pair, path[0].pair, from, to)
+  only_mids_matter(a, b, currency, path[0].pair, path[path.size - 1].pair, from, to)
+  only_mids_matter(a, b, currency, path[path.size - 1].pair, path[0].pair, from, to)
   prove every step in path {
-    times_left_out(a, step.pair, from, to) == times_left_out(b, step.pair, from, to)
+    times_left_out(a, currency, step.pair, from, to)
+      == times_left_out(b, currency, step.pair, from, to)
   }
 }

@@ -1,6 +1,6 @@
 // One currency's routes over the current period, and the choice between them.
 
-import ./hours { Hours }
+import ./hours { Hours, are_hours_of, hours_are_right }
 import ./path { cross_path, direct_path }
 import ./report { Booking, Evidence, Outcome, Rate }
 import ./route { Route, takes }
@@ -22,7 +22,7 @@ pub type Tally {
   pub readonly open: Length = 0,
 }
 
-// The tally has the currency's own format, and the routes that the rules give it.
+// The tally has the currency's own format, and the routes and hours that the rules give it.
 pub spec fn Tally.is_for(self, rules: Rules, currency: Currency) -> Bool {
   @code == currency.code
     and @format.per == currency.per
@@ -30,6 +30,7 @@ pub spec fn Tally.is_for(self, rules: Rules, currency: Currency) -> Bool {
     and @format.rounding == rules.rounding
     and takes(@direct, direct_path(rules, currency.code))
     and takes(@cross, cross_path(rules, currency.code))
+    and are_hours_of(@hours, rules, currency)
 }
 
 pub fn Tally.new(rules: Rules, currency: Currency) -> Tally fails BadRules {
@@ -39,7 +40,8 @@ pub fn Tally.new(rules: Rules, currency: Currency) -> Tally fails BadRules {
       and (direct_path(rules, currency.code) is not none
         or cross_path(rules, currency.code) is not none)
       and currency.per >= 1
-      and 0 <= currency.places <= 9)
+      and 0 <= currency.places <= 9
+      and rules.has_sound_hours(currency))
 
   code = currency.code
   if code == rules.home { fail BadRules { message: "{code} is the home currency" } }
@@ -54,7 +56,29 @@ pub fn Tally.new(rules: Rules, currency: Currency) -> Tally fails BadRules {
   Tally { code, format, direct, cross, hours: Hours.of(rules, currency) }
 }
 
-pub fn Tally.is_open(self, now: Instant) -> Bool {
+pub spec fn Tally.is_open_at(self, now: Int) -> Bool {
+  hours = @hours else return true
+  hours.is_open(now)
+}
+
+// The currency neither opens nor closes inside that time.
+pub spec fn Tally.is_steady(self, from: Int, to: Int) -> Bool {
+  every now in from..to { @is_open_at(now) == @is_open_at(from) }
+}
+
+pub proof fn tally_keeps_hours(tally: Tally, rules: Rules, currency: Currency, from: Int, to: Int) {
+  require tally.is_for(rules, currency)
+
+  claim every now in from..to { tally.is_open_at(now) == rules.is_open(currency, now) } by {
+    if tally.hours is some(hours) and rules.calendar is some(calendar) {
+      hours_are_right(hours, calendar, currency.holidays, now)
+    }
+  }
+}
+
+fn Tally.is_open(self, now: Instant) -> Bool {
+  claim result == @is_open_at(now)
+
   hours = @hours else return true
   hours.spell_at(now).is_open
 }
@@ -62,6 +86,8 @@ pub fn Tally.is_open(self, now: Instant) -> Bool {
 // Returns when the currency may next open or close, but no later than `limit`.
 pub fn Tally.next_change(self, now: Instant, limit: Instant) -> Instant {
   require now < limit
+
+  claim now < result <= limit and @is_steady(now, result)
 
   hours = @hours else return limit
   min(hours.spell_at(now).until, limit)
@@ -76,8 +102,14 @@ pub spec fn Tally.is_after_recording(
 ) -> Bool {
   @code == before.code
     and @format == before.format
-    and has_recorded(@direct, before.direct, surveys, from, to)
-    and has_recorded(@cross, before.cross, surveys, from, to)
+    and @hours == before.hours
+    and if before.is_open_at(from) {
+      @open == before.open + (to - from)
+        and has_recorded(@direct, before.direct, surveys, from, to)
+        and has_recorded(@cross, before.cross, surveys, from, to)
+    } else {
+      self == before
+    }
 }
 
 spec fn has_recorded(
@@ -95,7 +127,8 @@ spec fn has_recorded(
 
 pub spec fn Tally.has_room(self, surveys: [Survey], length: Int) -> Bool {
   opaque
-  (if @direct is some(route) { route.has_room(surveys, length) })
+  @open + length <= 1 << 60
+    and (if @direct is some(route) { route.has_room(surveys, length) })
     and (if @cross is some(route) { route.has_room(surveys, length) })
 }
 
@@ -103,7 +136,7 @@ pub spec fn Tally.has_room(self, surveys: [Survey], length: Int) -> Bool {
 // an item for each of the rules' pairs.
 pub fn Tally.record(edit self, surveys: [Survey], from: Instant, to: Instant) {
   proved require every survey in surveys { fills(survey.spans, from, to) }
-  proved require @has_room(surveys, to - from)
+  proved require from <= to and @is_steady(from, to) and @has_room(surveys, to - from)
 
   claim @is_after_recording(old self, surveys, from, to)
 
@@ -155,15 +188,19 @@ spec fn shows(evidence: Evidence?, route: Route?, rules: Rules, open: Length) ->
   evidence is some(shown) and found.is_shown_by(shown, rules, open)
 }
 
-// Neither route has covered more time than that.
-pub spec fn Tally.fits_in(self, length: Int) -> Bool {
-  (if @direct is some(route) { route.legs[0].factor.average.time <= length })
-    and (if @cross is some(route) { route.legs[0].factor.average.time <= length })
+// Neither route has covered more than the open time, or has a pair or a bank that the rules don't.
+pub spec fn Tally.fits(self, rules: Rules) -> Bool {
+  (if @direct is some(route) {
+    route.legs[0].factor.average.time <= @open and route.is_named_in(rules)
+  })
+    and (if @cross is some(route) {
+      route.legs[0].factor.average.time <= @open and route.is_named_in(rules)
+    })
 }
 
 pub fn Tally.booking(self, rules: Rules, min_coverage: Share) -> Booking {
   require min_coverage > 0
-  proved require @fits_in(@open)
+  proved require @fits(rules)
 
   claim @is_shown_by(result, rules, min_coverage)
   claim follows_coverage(result, min_coverage)
