@@ -11,11 +11,13 @@ import ./books/agreement {
   tally_grows, tally_has_room,
 }
 import ./books/hours { Hours }
-import ./books/ledger { Entry, Ledger, none_covered, one_entry_more, open_time, still_latest }
+import ./books/ledger {
+  Entry, Ledger, no_time_means_never, none_covered, one_entry_more, still_latest,
+}
 import ./books/path { step }
 import ./books/report { Outcome, Period, Report }
 import ./books/rules { BadRules, Rules, all_differ }
-import ./books/statement { is_booking, is_report, same_report }
+import ./books/statement { is_booking, is_report, same_booking, same_report }
 import ./books/tally { Tally, follows_coverage }
 import ./pricing/market { Market }
 import ./pricing/tape { Tick }
@@ -115,6 +117,10 @@ export fn Builder.new(rules: Rules, period: Period) -> Builder fails BadRules | 
   claim terminates
   claim if succeeds { result.rules == rules and result.period == period }
   claim if succeeds { result.taken.size == 0 and result.settled == -(1 << 59) }
+  claim if succeeds and rules.calendar is some(calendar) { calendar.is_sound() }
+  claim if succeeds {
+    every currency in rules.currencies { rules.has_sound_hours(currency) }
+  }
 
   rules.check_names()
   rules.check_via()
@@ -156,6 +162,17 @@ export fn Builder.push(edit self, quote: Quote, now: Moment) fails Refusal {
 
   // Time isn't settled while a timely quote could still arrive for it.
   claim @settled <= max(old @settled, now.micros() - @max_skew)
+
+  // How far it's settled has nothing to do with the calendar.
+  spec due = old min(now.micros() - @max_skew, @period.end.micros())
+  claim if succeeds {
+    @settled
+      == if due - old @settled >= max(settling_step.micros(), @max_skew) {
+        due
+      } else {
+        old @settled
+      }
+  }
 
   bank = @rules.banks.find_where(name => name.bytes == quote.bank) else fail Refusal.unknown_bank
   pair =

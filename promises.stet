@@ -158,3 +158,132 @@ proof fn repeat_is_alike(with_repeat: Ledger, ledger: Ledger, place: Int, period
     still_latest(ledger.entries, pair, bank, repeat.tick.at, now)
   }
 }
+
+// A booking is closed exactly when its currency was open at no instant of the period. Without a
+// calendar, all of the period is open.
+pub proof fn closed_means_never_open(report: Report, ledger: Ledger, period: Period, i: Int) {
+  require is_report(report, ledger, period),
+    period.start < period.end,
+    0 <= i < report.bookings.size
+
+  spec booking = report.bookings[i]
+  spec currency = ledger.rules.currencies[i]
+  claim (booking.outcome is :closed) == every now in period.start.micros()..period.end.micros() {
+    not ledger.rules.is_open(currency, now)
+  }
+
+  claim (booking.outcome is :closed) == (booking.open == 0s)
+  claim if booking.outcome is :closed { booking.direct is none and booking.cross is none }
+  claim if ledger.rules.calendar is none { booking.open == period.end - period.start }
+
+  no_time_means_never(ledger.rules, currency, period.start.micros(), period.end.micros())
+}
+
+// Whatever the banks say while a currency is closed, or however silent they are, its booking is the
+// same.
+pub proof fn closed_time_never_counts(
+  report: Report,
+  other: Report,
+  a: Ledger,
+  b: Ledger,
+  period: Period,
+  i: Int,
+) {
+  require is_report(report, a, period), is_report(other, b, period)
+  require a.rules == b.rules, 0 <= i < report.bookings.size
+  require every pair in 0..a.rules.pairs.size {
+    every bank in 0..a.rules.banks.size {
+      every now in period.start.micros()..period.end.micros() {
+        if a.rules.is_open(a.rules.currencies[i], now) {
+          a.mid(pair, bank, now) == b.mid(pair, bank, now)
+        }
+      }
+    }
+  }
+
+  claim report.bookings[i] == other.bookings[i]
+
+  same_booking(
+    report.bookings[i],
+    other.bookings[i],
+    a,
+    b,
+    a.rules.currencies[i],
+    period.start.micros(),
+    period.end.micros(),
+  )
+}
+
+// On the same quotes, a calendar that's open throughout a period gives the same report as none.
+pub proof fn always_open_is_no_calendar(
+  report: Report,
+  other: Report,
+  a: Ledger,
+  b: Ledger,
+  period: Period,
+) {
+  require is_report(report, a, period), is_report(other, b, period)
+  require b.rules == Rules { ..a.rules, calendar: none }, b.entries == a.entries
+  require every currency in a.rules.currencies {
+    every now in period.start.micros()..period.end.micros() { a.rules.is_open(currency, now) }
+  }
+
+  claim report == other
+
+  prove every i, booking in report.bookings { booking == other.bookings[i] } by {
+    same_booking(
+      booking,
+      other.bookings[i],
+      a,
+      b,
+      a.rules.currencies[i],
+      period.start.micros(),
+      period.end.micros(),
+    )
+  }
+}
+
+// The builders have taken the same quotes and got equally far, under any calendars and holidays.
+// Two new ones with the same banks, pairs, `max_skew` and period are in step.
+spec fn are_in_step(a: Builder, b: Builder) -> Bool {
+  a.rules.banks == b.rules.banks
+    and a.rules.pairs == b.rules.pairs
+    and a.max_skew == b.max_skew
+    and a.period == b.period
+    and a.settled == b.settled
+    and a.taken == b.taken
+}
+
+// A calendar never changes which quotes are taken: builders that are in step both take a quote or
+// both refuse it, and are then still in step.
+pub fn calendar_refuses_no_quote(
+  a: Builder,
+  b: Builder,
+  quote: Quote,
+  now: Moment,
+) -> ProofOnly<Bool> {
+  claim if are_in_step(a, b) { result }
+
+  var first = copy a, second = copy b
+  is_same = is_taken(edit first, quote, now) == is_taken(edit second, quote, now)
+  proof_only(is_same and are_in_step(first, second))
+}
+
+// Nor does closing a period put them out of step.
+pub fn calendar_refuses_no_close(
+  a: Builder,
+  b: Builder,
+  now: Moment,
+  next: Period,
+) -> ProofOnly<Bool> {
+  claim if are_in_step(a, b) { result }
+
+  var first = copy a, second = copy b
+  is_same = moves_on(edit first, now, next) == moves_on(edit second, now, next)
+  proof_only(is_same and are_in_step(first, second))
+}
+
+fn moves_on(edit builder: Builder, now: Moment, next: Period) -> Bool {
+  _ = builder.close(now, next) catch _ { return false }
+  true
+}

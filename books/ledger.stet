@@ -68,6 +68,15 @@ pub spec fn open_time(rules: Rules, currency: Currency, from: Int, to: Int) -> I
   range_list(from, to).count(now => rules.is_open(currency, now))
 }
 
+pub proof fn no_time_means_never(rules: Rules, currency: Currency, from: Int, to: Int) {
+  decreases to - from
+
+  claim (open_time(rules, currency, from, to) == 0)
+    == every now in from..to { not rules.is_open(currency, now) }
+
+  if from < to { no_time_means_never(rules, currency, from, to - 1) }
+}
+
 // The currency is open, and both pairs have a price.
 pub spec fn Ledger.is_covered(self, currency: Currency, pair: Int, partner: Int, now: Int) -> Bool {
   @rules.is_open(currency, now)
