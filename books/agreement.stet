@@ -327,6 +327,7 @@ pub proof fn tally_grows(
 
   claim both_count(after, ledger, currency, start, to)
 
+  // The tally's hours are the rules', so the whole stretch is open or the whole of it is closed.
   tally_keeps_hours(before, ledger.rules, currency, from, to)
   open_time_grows(ledger.rules, currency, before.is_open_at(from), start, from, to)
   if before.direct is some(earlier) and after.direct is some(route) {

@@ -211,11 +211,8 @@ pub proof fn same_booking(
 
   direct = direct_path(a.rules, currency.code)
   cross = cross_path(a.rules, currency.code)
-  only_mids_matter(a, b, currency, 0, 0, from, to)
   if direct is some(path) { same_along(a, b, path, currency, from, to) }
   if cross is some(path) { same_along(a, b, path, currency, from, to) }
-  prove booking.direct == other.direct
-  prove booking.cross == other.cross
   prove booking.outcome == other.outcome
 }
 

@@ -71,6 +71,7 @@ pub proof fn tally_keeps_hours(tally: Tally, rules: Rules, currency: Currency, f
 
   claim every now in from..to { tally.is_open_at(now) == rules.is_open(currency, now) } by {
     if tally.hours is some(hours) and rules.calendar is some(calendar) {
+      // The hours mean what the calendar does.
       hours_are_right(hours, calendar, currency.holidays, now)
     }
   }
