@@ -1,7 +1,7 @@
 # Notes
 
 ## Open questions about the spec
-None.
+- A caller that doesn't mention calendars should build as before, but `closed` is a new case of the C++ `Outcome`. An old `switch` that names every outcome and has no `default` now gets a warning, which `-Werror` makes an error until it has that case. Is that acceptable? For now it is, since hiding the case would also hide it from a caller that does use a calendar.
 
 ## Rules that must always hold
 1. A bank gains no extra weight by quoting more often.
