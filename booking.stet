@@ -7,8 +7,8 @@
 part promises
 
 import ./books/agreement {
-  all_count, booking_is_right, both_count, describes, remembers, survey_is_right, tallies_stay,
-  tally_grows, tally_has_room,
+  all_count, blank_counts, booking_is_right, both_count, describes, remembers, survey_is_right,
+  tallies_stay, tally_grows, tally_has_room,
 }
 import ./books/hours { Hours }
 import ./books/ledger {
@@ -234,7 +234,18 @@ export fn Builder.close(edit self, now: Moment, next: Period) -> Report fails Ba
 
   @settle(@period.end.micros())
   report = @report()
+  spec ledger = @ledger()
+  prove every tally in @tallies { tally.has_banks(@rules.banks.size) }
   for edit tally in @tallies { tally.clear() }
+
+  // The next period starts from nothing.
+  prove every tally in @tallies { tally.is_blank(@rules.banks.size) }
+  prove every i, tally in @tallies {
+    both_count(tally, ledger, @rules.currencies[i], next.start.micros(), next.start.micros())
+  } by {
+    blank_counts(tally, ledger, @rules.currencies[i], next.start.micros())
+  }
+
   @period = next
   report
 }

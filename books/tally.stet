@@ -147,8 +147,25 @@ pub fn Tally.record(edit self, surveys: [Survey], from: Instant, to: Instant) {
   if edit @cross is some(route) { route.record(surveys, from, to) }
 }
 
+// Each leg of each route keeps that many banks' exclusions.
+pub spec fn Tally.has_banks(self, bank_count: Int) -> Bool {
+  (if @direct is some(route) { route.legs.all(leg => leg.left_out.size == bank_count) })
+    and (if @cross is some(route) { route.legs.all(leg => leg.left_out.size == bank_count) })
+}
+
+// Nothing has been added up.
+pub spec fn Tally.is_blank(self, bank_count: Int) -> Bool {
+  @open == 0
+    and (if @direct is some(route) { route.is_blank(bank_count) })
+    and (if @cross is some(route) { route.is_blank(bank_count) })
+}
+
 // Clears the totals, for a new period.
 pub fn Tally.clear(edit self) {
+  claim every bank_count: Int {
+    if (old self).has_banks(bank_count) { @is_blank(bank_count) }
+  }
+
   @open = 0
   if edit @direct is some(route) { route.clear() }
   if edit @cross is some(route) { route.clear() }
