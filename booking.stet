@@ -7,8 +7,8 @@
 part promises
 
 import ./books/agreement {
-  all_count, blank_counts, booking_is_right, both_count, describes, remembers, survey_is_right,
-  tallies_stay, tally_grows, tally_has_room,
+  all_count, booking_is_right, both_count, describes, remembers, survey_is_right, tallies_stay,
+  tally_grows, tally_has_room,
 }
 import ./books/hours { Hours }
 import ./books/ledger {
@@ -242,8 +242,6 @@ export fn Builder.close(edit self, now: Moment, next: Period) -> Report fails Ba
   prove every tally in @tallies { tally.is_blank(@rules.banks.size) }
   prove every i, tally in @tallies {
     both_count(tally, ledger, @rules.currencies[i], next.start.micros(), next.start.micros())
-  } by {
-    blank_counts(tally, ledger, @rules.currencies[i], next.start.micros())
   }
 
   @period = next

@@ -291,13 +291,6 @@ pub proof fn tallies_stay(tallies: [Tally], a: Ledger, b: Ledger, from: Int, to:
   }
 }
 
-// Blank totals are right for a period that has only just started.
-pub proof fn blank_counts(tally: Tally, ledger: Ledger, currency: Currency, start: Int) {
-  require tally.is_blank(ledger.rules.banks.size)
-
-  claim both_count(tally, ledger, currency, start, start)
-}
-
 // A total never exceeds the time that it's for, so it can't overflow.
 pub proof fn tally_has_room(
   tally: Tally,

@@ -213,7 +213,6 @@ pub proof fn same_booking(
   cross = cross_path(a.rules, currency.code)
   if direct is some(path) { same_along(a, b, path, currency, from, to) }
   if cross is some(path) { same_along(a, b, path, currency, from, to) }
-  prove booking.outcome == other.outcome
 }
 
 proof fn same_along(
