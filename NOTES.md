@@ -1,14 +1,14 @@
 # Notes
 
 ## Open questions about the spec
-- A caller that doesn't mention calendars should build as before, but `closed` is a new case of the C++ `Outcome`. An old `switch` that names every outcome and has no `default` now gets a warning, which `-Werror` makes an error until it has that case. Is that acceptable? For now it is, since hiding the case would also hide it from a caller that does use a calendar.
+- Is a margin taken on the exact rate, or on the rounded one that the report shows? The ticket's cases fit both, and a spreadsheet that works from the report uses the rounded one. That would round twice, against SPEC.md and rule 5, so it's the exact one. The two can differ in the last place: a rate of exactly 150.495 is booked at 150.50, and with a margin of 1% and `half_up`, buying is 148.99 and selling is 152.00, where the spreadsheet has 149.00 and 152.01.
 
 ## Rules that must always hold
 1. A bank gains no extra weight by quoting more often.
 2. A stale or stray quote is left out of the price, and the report says whose it was.
 3. A minority of the banks that are fresh can't drag the price more than `max_deviation` from the others.
 4. Each price counts for exactly as long as it stood in the currency's open time, which without a calendar is the whole period.
-5. A rate is exact until it's rounded, and it's rounded once.
+5. A rate is exact until it's rounded, and it's rounded once. That goes for buying and selling rates too.
 6. A period with too little fresh coverage of its open time has no rate, and the dollar is used only when direct quotes are too thin.
 7. A bad quote is refused and changes nothing, and it can't bring the feed program down.
 8. A quote that's wider than its pair's `max_spread` never counts toward any rate or coverage.
@@ -17,6 +17,9 @@
 11. Time when a currency is closed never counts for or against its rate, its coverage or any bank. Each open microsecond counts once.
 12. A calendar never changes which quotes are taken, and one that's always open gives the same reports as none.
 13. A booking is `closed` exactly when it has no open time.
+14. Buying is never above the rate, and selling is never below it.
+15. A margin never changes which quotes are taken, or any booking's outcome, rate, open time or evidence.
+16. There's no buying or selling rate without a rate.
 
 ## Other rules
 - The caller sets the limits, and there are no defaults. Age, distance, spread and the number of banks are set for each pair.
@@ -48,3 +51,7 @@
 - Sessions run in every week, even before 1970 and after 9999, where there can be no holidays.
 - Rules are refused for a `utc_offset` that isn't from -12 to +14 hours, a calendar with no sessions, and sessions that overlap. So they are for a session with no such weekday, with a time that isn't from 0:00 to 24:00, or that doesn't close after it opens. The message names the setting.
 - Rules are refused for a holiday that isn't a real date from 1970 to 9999, and for a currency with holidays when there's no calendar. The message names the date, and the currency if the holiday is its own.
+- A currency with a `margin` has a buying rate, which is its exact rate less that percentage of it, and a selling rate, which is that much more. They have the rate's `per`, places and way of rounding. A cross uses the booked currency's own margin, and never that of `via`.
+- A buying or selling rate that rounds to zero or to more than a billion is left out, and the rest of the booking stays. An `out_of_range` booking has neither, even if one of them would fit.
+- Rules are refused unless each `margin` is at least 0 and below 100, and the message names the setting and the currency.
+- A new feature may add a case to the C++ `Outcome`, or a field at the end of a struct. It's accepted that a caller that lists every outcome then gets a warning, and that one that unpacks every field no longer builds.
