@@ -6,7 +6,7 @@ import ./path { step }
 import /pricing/consensus { Quorum }
 import /pricing/market { Market }
 import /pricing/rate { Format, Rounding }
-import /pricing/units { Amount, Length, Percent, Share, max_amount, whole }
+import /pricing/units { Amount, Length, Margin, Percent, Share, max_amount, whole }
 
 pub data Rules {
   // The currency that the books are kept in, such as "JPY".
@@ -61,6 +61,18 @@ pub data Currency {
   // These are in the calendar's local time. They close only this currency's booking, and not
   // another's cross through it.
   holidays: List<Holiday> = [],
+  // The buying rate is this share below the rate, and the selling rate this share above it. It's at
+  // least 0, and below 100. With none, there's neither.
+  margin: Percent? = none,
+}
+
+pub fn Currency.checked_margin(self) -> Margin? fails BadRules {
+  claim succeeds == (if @margin is some(margin) { 0 <= margin < 100 })
+  claim if succeeds { result == @margin }
+
+  margin = @margin else return none
+  if not 0 <= margin < 100 { reject("{@code} needs a margin of at least 0 and below 100") }
+  margin
 }
 
 pub spec fn Rules.is_open(self, currency: Currency, now: Int) -> Bool {

@@ -9,11 +9,12 @@ import ./statement { is_outcome }
 import /pricing/market { Survey }
 import /pricing/rate { Format, digits_of, rate_of, rate_text }
 import /pricing/timeline { fills }
-import /pricing/units { Instant, Length, Share }
+import /pricing/units { Instant, Length, Margin, Share }
 
 pub type Tally {
   code: Text,
   pub readonly format: Format,
+  margin: Margin?,
   pub readonly direct: Route?,
   pub readonly cross: Route?,
   // With none, the currency is always open.
@@ -22,12 +23,14 @@ pub type Tally {
   pub readonly open: Length = 0,
 }
 
-// The tally has the currency's own format, and the routes and hours that the rules give it.
+// The tally has the currency's own format and margin, and the routes and hours that the rules give
+// it.
 pub spec fn Tally.is_for(self, rules: Rules, currency: Currency) -> Bool {
   @code == currency.code
     and @format.per == currency.per
     and @format.places == currency.places
     and @format.rounding == rules.rounding
+    and @margin == currency.margin
     and takes(@direct, direct_path(rules, currency.code))
     and takes(@cross, cross_path(rules, currency.code))
     and are_hours_of(@hours, rules, currency)
@@ -41,6 +44,7 @@ pub fn Tally.new(rules: Rules, currency: Currency) -> Tally fails BadRules {
         or cross_path(rules, currency.code) is not none)
       and currency.per >= 1
       and 0 <= currency.places <= 9
+      and (if currency.margin is some(margin) { 0 <= margin < 100 })
       and rules.has_sound_hours(currency))
 
   code = currency.code
@@ -53,7 +57,8 @@ pub fn Tally.new(rules: Rules, currency: Currency) -> Tally fails BadRules {
   }
 
   format = rules.format_of(currency)
-  Tally { code, format, direct, cross, hours: Hours.of(rules, currency) }
+  margin = currency.checked_margin()
+  Tally { code, format, margin, direct, cross, hours: Hours.of(rules, currency) }
 }
 
 pub spec fn Tally.is_open_at(self, now: Int) -> Bool {
@@ -103,6 +108,7 @@ pub spec fn Tally.is_after_recording(
 ) -> Bool {
   @code == before.code
     and @format == before.format
+    and @margin == before.margin
     and @hours == before.hours
     and if before.is_open_at(from) {
       @open == before.open + (to - from)

@@ -10,6 +10,9 @@ pub type Percent = Decimal(2)
 // A Percent that makes sense as a limit or as a coverage.
 pub type Share = Percent where 0 <= it <= 100
 
+// How far the buying and selling rates are from the rate, as a share of it.
+pub type Margin = Percent where 0 <= it < 100
+
 // The number of a Percent's units in 100%.
 pub const whole = 10_000
 

@@ -60,6 +60,7 @@ struct Currency {
   std::int64_t per;
   int places;
   std::vector<Holiday> holidays = {};
+  std::optional<Percent> margin = std::nullopt;
 };
 
 struct Rules {
@@ -130,6 +131,11 @@ inline booking_Text lend(const std::string &text) { return {text.data(), text.si
 
 inline booking_Bytes lend_bytes(std::string_view text) {
   return {reinterpret_cast<const std::uint8_t *>(text.empty() ? "" : text.data()), text.size()};
+}
+
+inline booking_Decimal2OrNone raw_percent(std::optional<Percent> percent) {
+  if (!percent) return {};
+  return {true, percent->hundredths};
 }
 
 inline std::vector<booking_Holiday> raw_holidays(const std::vector<Holiday> &holidays) {
@@ -204,15 +210,14 @@ class Builder {
     std::vector<booking_Session> sessions;
     for (const std::string &bank : rules.banks) banks.push_back(lend(bank));
     for (const Pair &pair : rules.pairs) {
-      booking_Decimal2OrNone max_spread{};
-      if (pair.max_spread) max_spread = {true, pair.max_spread->hundredths};
       pairs.push_back({lend(pair.name), pair.max_age.count(), pair.max_deviation.hundredths,
-                       pair.min_banks, max_spread});
+                       pair.min_banks, detail::raw_percent(pair.max_spread)});
     }
     own_holidays.reserve(rules.currencies.size());
     for (const Currency &currency : rules.currencies) {
       auto &own = own_holidays.emplace_back(detail::raw_holidays(currency.holidays));
-      currencies.push_back({lend(currency.code), currency.per, currency.places, {own.data(), own.size(), 0}});
+      currencies.push_back({lend(currency.code), currency.per, currency.places, {own.data(), own.size(), 0},
+                            detail::raw_percent(currency.margin)});
     }
 
     booking_Rules raw{};

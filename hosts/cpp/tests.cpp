@@ -267,6 +267,18 @@ static void test_a_bad_calendar_throws() {
   EXPECT(refusal(std::nullopt) == "EUR's holidays have 2027-01-04, but there's no calendar");
 }
 
+static void test_a_bad_margin_throws() {
+  Rules rules = sample_rules();
+  const auto refusal = [&](std::int64_t hundredths) {
+    rules.currencies[1].margin = Percent{hundredths};
+    return complaint([&] { Builder(rules, first_minute); });
+  };
+  EXPECT(refusal(0) == "" && refusal(99'99) == "");
+  for (const std::int64_t hundredths : {INT64_MIN, INT64_C(-1), INT64_C(10000), INT64_MAX}) {
+    EXPECT(refusal(hundredths) == "EUR needs a margin of at least 0 and below 100");
+  }
+}
+
 static void test_garbage_from_a_bank_is_refused() {
   Builder builder(sample_rules(), first_minute);
   const Amount one{1}, two{2}, lowest{INT64_MIN}, highest{INT64_MAX};
@@ -343,6 +355,7 @@ int main() {
   test_the_offset_and_each_weekdays_sessions_arrive();
   test_everyones_holidays_arrive();
   test_a_bad_calendar_throws();
+  test_a_bad_margin_throws();
   test_garbage_from_a_bank_is_refused();
   test_a_callers_mistake_throws();
   test_banks_push_from_their_own_threads();
