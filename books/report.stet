@@ -20,6 +20,11 @@ pub data Booking {
   cross: Evidence?,
   // How much of the period the currency was open for. No other time counts toward its booking.
   open: Duration,
+  // The exact rate less the currency's margin, and plus it, each rounded once as the rate is. With
+  // no margin or no rate there's neither, and one that rounds to zero or to more than a billion is
+  // left out.
+  buying: Rate?,
+  selling: Rate?,
 }
 
 // With `too_thin`, neither route had enough coverage. With `out_of_range`, one did, but its rate

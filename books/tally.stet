@@ -7,9 +7,9 @@ import ./route { Route, takes }
 import ./rules { BadRules, Currency, Rules }
 import ./statement { is_outcome }
 import /pricing/market { Survey }
-import /pricing/rate { Format, digits_of, rate_of, rate_text }
+import /pricing/rate { Format, digits_of, moved_rate_of, rate_of, rate_text }
 import /pricing/timeline { fills }
-import /pricing/units { Instant, Length, Margin, Share }
+import /pricing/units { Instant, Length, Margin, Percent, Share }
 
 pub type Tally {
   code: Text,
@@ -252,6 +252,8 @@ pub fn Tally.booking(self, rules: Rules, min_coverage: Share) -> Booking {
       direct: none,
       cross: none,
       open: 0s,
+      buying: none,
+      selling: none,
     }
   }
 
@@ -265,7 +267,17 @@ pub fn Tally.booking(self, rules: Rules, min_coverage: Share) -> Booking {
     :too_thin
   }
 
-  Booking { currency: @code, per: @format.per, outcome, direct, cross, open: @open * 1us }
+  (buying, selling) = @buying_and_selling(outcome)
+  Booking {
+    currency: @code,
+    per: @format.per,
+    outcome,
+    direct,
+    cross,
+    open: @open * 1us,
+    buying,
+    selling,
+  }
 }
 
 // The coverage is rounded down to the same places as the minimum, so this comparison is exact.
@@ -276,6 +288,24 @@ fn is_enough(evidence: Evidence?, min_coverage: Share) -> Bool {
 fn Tally.rate_by(self, route: Route) -> Rate? {
   // allow(slow-guard): a route has at most two factors.
   value = try rate_of(route.factors(), @format)
+  Rate { value, text: rate_text(value, @format) }
+}
+
+// They come from the route that gave the rate, if one did.
+fn Tally.buying_and_selling(self, outcome: Outcome) -> (Rate?, Rate?) {
+  margin = @margin else return (none, none)
+  used = match outcome {
+    :direct(_) => @direct
+    :cross(_) => @cross
+    else => none
+  }
+
+  route = used else return (none, none)
+  (@moved_rate_by(route, -margin), @moved_rate_by(route, margin))
+}
+
+fn Tally.moved_rate_by(self, route: Route, change: Percent) -> Rate? {
+  value = try moved_rate_of(route.factors(), change, @format)
   Rate { value, text: rate_text(value, @format) }
 }
 

@@ -3,7 +3,7 @@
 import big
 import decimal
 import ./average { Average }
-import ./units { Amount, max_amount }
+import ./units { Amount, Percent, max_amount, whole }
 
 // How a rate is rounded to its last decimal place.
 pub table Rounding | mode: Round {
@@ -31,6 +31,15 @@ pub fn rate_of(factors: [Factor], format: Format) -> Amount? {
   all_places = rounded(factors, format).mul_int(10.pow(9 - format.places))
   rate = Amount.units(try all_places.to_int())
   if 0 < rate <= max_amount { rate } else { none }
+}
+
+// Returns that product plus `change` percent of it. The change is one more factor, so the result is
+// still rounded only once.
+pub fn moved_rate_of(factors: [Factor], change: Percent, format: Format) -> Amount? {
+  require factors.all(factor => factor.average.time > 0), -100 < change < 100
+
+  average = Average { time: 1, total: (whole + change.units) * (median_of_one / whole) }
+  rate_of(factors + [Factor { average, is_inverted: false }], format)
 }
 
 // Returns the rate as a count of its last decimal place.

@@ -39,6 +39,16 @@ test "there's no rate of zero, and none above the maximum" {
   expect rate_of([mean([max_amount]), mean([max_amount])], to_places(0)) is none
 }
 
+test "a rate isn't rounded before it's moved" {
+  // From the rounded 150.50, these would be 149.00 and 152.01.
+  expect moved_rate_of([mean([150.495])], -1, to_places(2)) == 148.99
+  expect moved_rate_of([mean([150.495])], 1, to_places(2)) == 152
+
+  // A third has no exact decimal.
+  exact = Format { per: 1, places: 9, rounding: :down }
+  expect moved_rate_of([inverted(mean([3]))], 50, exact) == 0.5
+}
+
 test rate_text {
   150.1, to_places(2)       => "150.10"
   150, to_places(0)         => "150"

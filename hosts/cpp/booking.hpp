@@ -112,6 +112,8 @@ struct Booking {
   std::optional<Rate> rate;  // There is one if the outcome is direct or cross.
   std::optional<Evidence> direct, cross;
   Duration open = {};
+  // These need a rate and a margin. One that rounds to zero or to more than a billion is left out.
+  std::optional<Rate> buying = std::nullopt, selling = std::nullopt;
 };
 
 struct Report { Period period; std::vector<Booking> bookings; };
@@ -156,6 +158,11 @@ inline std::string from(const booking_Text &text) { return {text.data, text.size
 inline Rate from(const booking_Rate &rate) { return {{rate.value}, from(rate.text)}; }
 inline std::string take(booking_Text text) { return from(*owner(text, booking_drop_Text)); }
 
+inline std::optional<Rate> from(const booking_RateOrNone &maybe) {
+  if (!maybe.is_some) return std::nullopt;
+  return from(maybe.value);
+}
+
 inline std::optional<Evidence> from(const booking_EvidenceOrNone &maybe) {
   if (!maybe.is_some) return std::nullopt;
   const booking_Evidence &raw = maybe.value;
@@ -178,7 +185,7 @@ inline Report from(const booking_Report &raw) {
     if (outcome == Outcome::direct) rate = from(item.outcome.direct);
     if (outcome == Outcome::cross) rate = from(item.outcome.cross);
     report.bookings.push_back({from(item.currency), item.per, outcome, rate, from(item.direct),
-                               from(item.cross), Duration{item.open}});
+                               from(item.cross), Duration{item.open}, from(item.buying), from(item.selling)});
   }
   return report;
 }

@@ -267,6 +267,35 @@ static void test_a_bad_calendar_throws() {
   EXPECT(refusal(std::nullopt) == "EUR's holidays have 2027-01-04, but there's no calendar");
 }
 
+static void test_each_currencys_margin_and_figures_arrive() {
+  Rules rules = sample_rules();
+  rules.currencies = {{"USD", 1, 9, {}, Percent{1'01}}, {"EUR", 1, 3, {}, Percent{0}}, {"GBP", 1, 2},
+                      {"VND", 1, 1, {}, Percent{99'99}}};
+  Builder builder(rules, first_minute);
+  for (const char *bank : {"Aoba", "Botan"}) {
+    for (const auto &[pair, price] : {std::pair{"USD/JPY", "150.00001"}, {"EUR/USD", "1.1"}, {"GBP/JPY", "190"},
+                                      {"JPY/VND", "20.1"}}) {
+      EXPECT(!builder.push(quote(bank, pair, price, start), start));
+    }
+  }
+
+  const Report report = builder.close(start + 62s, second_minute);
+  const Booking &dollar = report.bookings[0], &euro = report.bookings[1];
+  EXPECT(dollar.buying.value().text == "148.485009899" && dollar.buying->value.billionths == 148'485'009'899);
+  EXPECT(dollar.selling.value().text == "151.515010101" && dollar.selling->value.billionths == 151'515'010'101);
+  EXPECT(euro.outcome == Outcome::cross && euro.buying.value().text == "165.000" && euro.selling.value().text == "165.000");
+
+  const Booking &pound = report.bookings[2], &dong = report.bookings[3];
+  EXPECT(pound.rate && !pound.buying && !pound.selling);
+  EXPECT(dong.outcome == Outcome::out_of_range && !dong.buying && !dong.selling);
+
+  // Either figure can be left out alone.
+  rules.currencies = {{"USD", 1, 2, {}, Percent{60'00}}};
+  const Booking lowest = book(rules, "0.01"), highest = book(rules, "1000000000");
+  EXPECT(lowest.rate && !lowest.buying && lowest.selling.value().text == "0.02");
+  EXPECT(highest.rate && highest.buying.value().text == "400000000.00" && !highest.selling);
+}
+
 static void test_a_bad_margin_throws() {
   Rules rules = sample_rules();
   const auto refusal = [&](std::int64_t hundredths) {
@@ -355,6 +384,7 @@ int main() {
   test_the_offset_and_each_weekdays_sessions_arrive();
   test_everyones_holidays_arrive();
   test_a_bad_calendar_throws();
+  test_each_currencys_margin_and_figures_arrive();
   test_a_bad_margin_throws();
   test_garbage_from_a_bank_is_refused();
   test_a_callers_mistake_throws();
