@@ -7,7 +7,7 @@ import random
 import time
 import /booking { Builder, Quote }
 import /books/calendar { Calendar, Holiday, Session }
-import /books/report { Booking, Evidence, Exclusion, Outcome, Period }
+import /books/report { Booking, Evidence, Exclusion, Period, Rate }
 import /books/rules { Currency, Pair, Rules }
 import /pricing/rate { Rounding }
 import /pricing/units { Amount, Percent }
@@ -171,6 +171,17 @@ fn written(digits: Int, places: Int) -> Text {
   "{digits / 10.pow(places)}.{(digits % 10.pow(places)).zero_pad(places)}"
 }
 
+// The buying or selling rate, which is that many ten-thousandths of the exact rate.
+fn figure(exact: Fraction, share: Int, currency: Currency, rounding: Rounding) -> Rate? {
+  moved = exact.times(ratio(share, 10_000))
+  digits = moved.times(ratio(currency.per * 10.pow(currency.places), 1)).rounded(rounding)
+  if digits == 0 or digits > 10.pow(9 + currency.places) { return none }
+  Rate {
+    value: Amount.units(digits * 10.pow(9 - currency.places)),
+    text: written(digits, currency.places),
+  }
+}
+
 fn expect_as_modeled(
   booking: Booking,
   rules: Rules,
@@ -186,6 +197,7 @@ fn expect_as_modeled(
   expect booking.open == beat * open.size
   if open.is_empty() {
     expect booking.outcome == :closed and booking.direct is none and booking.cross is none
+    expect booking.buying is none and booking.selling is none
     return
   }
 
@@ -213,6 +225,13 @@ fn expect_as_modeled(
   } else {
     expect booking.outcome == :too_thin
   }
+
+  if exact is some(rate) and booking.outcome != :out_of_range and currency.margin is some(margin) {
+    expect booking.buying == figure(rate, 10_000 - margin.units, currency, rules.rounding)
+    expect booking.selling == figure(rate, 10_000 + margin.units, currency, rules.rounding)
+  } else {
+    expect booking.buying is none and booking.selling is none
+  }
 }
 
 const usual_prices: List<(Text, Amount)> = [
@@ -233,6 +252,15 @@ const houses: List<(Text, Text)> = [
   ("JPY", "JPY"),
 ]
 
+fn random_margin(edit rng: random.Rng) -> Percent? {
+  match rng.below(5) {
+    0 => none
+    1 => Percent.units(0)
+    2 => Percent.units(9999)
+    else => Percent.units(rng.below(10_000))
+  }
+}
+
 fn random_rules(edit rng: random.Rng, beat: Duration) -> Rules {
   bank_count = rng.between(1, 7)
   (home, via) = houses[rng.below(houses.size)]
@@ -251,6 +279,7 @@ fn random_rules(edit rng: random.Rng, beat: Duration) -> Rules {
       code: Text(code),
       per: if rng.chance(0.5) { 1 } else { 100 },
       places: rng.below(10),
+      margin: random_margin(edit rng),
     }),
     min_coverage: if rng.chance(0.5) {
       Percent(10 * rng.between(1, 10))
@@ -320,14 +349,14 @@ fn random_period(edit rng: random.Rng, after: Moment, beat: Duration) -> Period 
   Period { start, end: start + beat * rng.between(1, 24) }
 }
 
-// Runs three periods, and returns their outcomes.
-fn run_against_model(seed: Int, has_calendar: Bool = false) -> List<Outcome> {
+// Runs three periods, and returns their bookings.
+fn run_against_model(seed: Int, has_calendar: Bool = false) -> List<Booking> {
   var rng = random.new(seed)
   beat = beat_lengths[rng.below(beat_lengths.size)]
   var rules = random_rules(edit rng, beat)
   origin = if has_calendar { add_calendar(edit rules, edit rng, beat) } else { Moment.epoch() }
   var now = origin - beat * 20, period = random_period(edit rng, now, beat)
-  var builder = Builder.new(rules, period), log = List<Logged>(), outcomes = List<Outcome>()
+  var builder = Builder.new(rules, period), log = List<Logged>(), bookings = List<Booking>()
   for _ in 0..3 {
     closing_time = period.end + rules.max_skew + beat * rng.below(6)
     while now < closing_time {
@@ -347,13 +376,13 @@ fn run_against_model(seed: Int, has_calendar: Bool = false) -> List<Outcome> {
     expect report.period == period and report.bookings.size == rules.currencies.size
     for i, booking in report.bookings {
       expect_as_modeled(booking, rules, log, period, beat, rules.currencies[i])
-      outcomes.push(booking.outcome)
+      bookings.push(booking)
     }
 
     period = next
   }
 
-  outcomes
+  bookings
 }
 
 fn push(edit builder: Builder, logged: Logged, now: Moment) -> Bool {
@@ -379,19 +408,26 @@ test "every report agrees with the model, under a calendar" (seed: Int) {
   _ = run_against_model(seed, has_calendar: true)
 }
 
-test "the random runs reach every outcome" {
+test "the random runs reach every outcome, with and without each figure" {
   set_time_limit(120s)
-  outcomes = List.filled_by(40, seed => run_against_model(seed)).flat_map(run => run)
+  bookings = List.filled_by(40, seed => run_against_model(seed)).flat_map(run => run)
+  outcomes = bookings.map(booking => booking.outcome)
   expect outcomes.count(outcome => outcome is :direct(_)) >= 50
   expect outcomes.count(outcome => outcome is :cross(_)) >= 10
   expect outcomes.count(outcome => outcome is :too_thin) >= 50
   expect outcomes.has(:out_of_range)
+  expect bookings.count(booking => booking.outcome is :direct(_) and booking.buying is not none)
+    >= 30
+  expect bookings.count(booking => booking.outcome is :cross(_) and booking.buying is not none) >= 5
+  expect bookings.any(booking => booking.outcome is :direct(_) and booking.selling is none)
+  expect bookings.any(booking => booking.buying is none and booking.selling is not none)
 }
 
 test "the random runs under a calendar are often open, and often closed" {
   set_time_limit(120s)
-  outcomes =
-    List.filled_by(40, seed => run_against_model(seed, has_calendar: true)).flat_map(run => run)
+  outcomes = List
+    .filled_by(40, seed => run_against_model(seed, has_calendar: true))
+    .flat_map(run => run.map(booking => booking.outcome))
   expect outcomes.count(outcome => outcome is :direct(_)) >= 50
   expect outcomes.count(outcome => outcome is :cross(_)) >= 10
   expect outcomes.count(outcome => outcome is :too_thin) >= 50
