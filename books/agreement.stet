@@ -4,12 +4,12 @@ import ./ledger { Entry, Ledger, latest, one_more, only_mids_matter, open_time }
 import ./report { Booking, Evidence }
 import ./route { Route, exclusions_of }
 import ./rules { Currency, Rules }
-import ./statement { digits, exclusions, is_booking, is_evidence, times_left_out, time_on }
+import ./statement { exact_rate, exclusions, is_booking, is_evidence, times_left_out, time_on }
 import ./tally { Tally, tally_keeps_hours }
 import /pricing/average { one_more_shared, shared_time, shared_total }
 import /pricing/consensus { Standing }
 import /pricing/market { Market, Survey }
-import /pricing/rate { Format, denominator, digits_of, numerator }
+import /pricing/rate { Format, denominator, exact_of, numerator }
 import /pricing/timeline { Span, fills, price_at }
 import /pricing/units { Instant, Share }
 
@@ -365,12 +365,12 @@ pub proof fn booking_is_right(
 
   if tally.direct is some(route) and booking.direct is some(evidence) {
     evidence_is_right(evidence, route, ledger, currency, from, to)
-    digits_are_right(route, tally.format, ledger, currency, from, to)
+    exact_rate_is_right(route, tally.format, ledger, currency, from, to)
   }
 
   if tally.cross is some(route) and booking.cross is some(evidence) {
     evidence_is_right(evidence, route, ledger, currency, from, to)
-    digits_are_right(route, tally.format, ledger, currency, from, to)
+    exact_rate_is_right(route, tally.format, ledger, currency, from, to)
   }
 }
 
@@ -398,7 +398,7 @@ proof fn evidence_is_right(
   }
 }
 
-proof fn digits_are_right(
+proof fn exact_rate_is_right(
   route: Route,
   format: Format,
   ledger: Ledger,
@@ -406,11 +406,11 @@ proof fn digits_are_right(
   from: Instant,
   to: Instant,
 ) {
-  require counts(route, ledger, currency, from, to), format.rounding == ledger.rules.rounding
+  require counts(route, ledger, currency, from, to)
   require format.per == currency.per, format.places == currency.places
 
   spec factors = route.legs.map(leg => leg.factor)
-  claim digits_of(factors, format) == digits(ledger, route.path(), currency, from, to) by {
+  claim exact_of(factors, format) == exact_rate(ledger, route.path(), currency, from, to) by {
     unfold numerator(factors) 3
     unfold denominator(factors) 3
     cases route.legs.size == 1

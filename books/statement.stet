@@ -6,8 +6,8 @@ import ./report { Booking, Evidence, Exclusion, Outcome, Period, Rate, Report }
 import ./route { exclusions_on }
 import ./rules { Currency }
 import /pricing/market { LeftOut }
-import /pricing/rate { round_once }
-import /pricing/units { Instant }
+import /pricing/rate { Rounding, moved_digits, round_once }
+import /pricing/units { Instant, Percent }
 
 pub spec fn is_report(report: Report, ledger: Ledger, period: Period) -> Bool {
   report.period == period
@@ -40,13 +40,27 @@ pub spec fn is_booking(
     and is_evidence(booking.direct, ledger, currency, direct, from, to)
     and is_evidence(booking.cross, ledger, currency, cross, from, to)
     and if open == 0 {
-      booking.outcome is :closed
+      booking.outcome is :closed and has_no_figures(booking)
     } else if direct is some(path) and is_enough(ledger, currency, path, from, to) {
       is_outcome(booking.outcome, false, digits(ledger, path, currency, from, to), currency.places)
+        and has_figures(
+          booking,
+          exact_rate(ledger, path, currency, from, to),
+          currency.margin,
+          currency.places,
+          ledger.rules.rounding,
+        )
     } else if cross is some(path) and is_enough(ledger, currency, path, from, to) {
       is_outcome(booking.outcome, true, digits(ledger, path, currency, from, to), currency.places)
+        and has_figures(
+          booking,
+          exact_rate(ledger, path, currency, from, to),
+          currency.margin,
+          currency.places,
+          ledger.rules.rounding,
+        )
     } else {
-      booking.outcome is :too_thin
+      booking.outcome is :too_thin and has_no_figures(booking)
     }
 }
 
@@ -142,16 +156,16 @@ pub spec fn mean(
   if step.is_inverted { (at_par, total) } else { (total, at_par) }
 }
 
-// The rate by a path, as a count of its last decimal place.
-pub spec fn digits(
+// The rate by a path, as a top and a bottom, in its last decimal place.
+pub spec fn exact_rate(
   ledger: Ledger,
   path: [Step],
   currency: Currency,
   from: Instant,
   to: Instant,
-) -> Int {
+) -> (Int, Int) {
   opaque
-  if path.size == 0 or currency.places < 0 { return 0 }
+  if path.size == 0 or currency.places < 0 { return (0, 1) }
   (top, bottom) = if path.size == 1 {
     mean(ledger, currency, path[0], path[0], from, to)
   } else {
@@ -160,7 +174,19 @@ pub spec fn digits(
     (first.0 * second.0, first.1 * second.1)
   }
 
-  round_once(top * currency.per * 10.power(currency.places), bottom, ledger.rules.rounding)
+  (top * currency.per * 10.power(currency.places), bottom)
+}
+
+// That rate, rounded to a count of that place.
+pub spec fn digits(
+  ledger: Ledger,
+  path: [Step],
+  currency: Currency,
+  from: Instant,
+  to: Instant,
+) -> Int {
+  (top, bottom) = exact_rate(ledger, path, currency, from, to)
+  round_once(top, bottom, ledger.rules.rounding)
 }
 
 // The outcome has that rate, unless it's zero or more than a billion.
@@ -170,6 +196,37 @@ pub spec fn is_outcome(outcome: Outcome, is_cross: Bool, digits: Int, places: In
   if not 0 < units <= 1_000_000_000_000_000_000 { return outcome is :out_of_range }
   outcome is :direct(rate) | :cross(rate)
     and (outcome is :cross(_)) == is_cross
+    and rate.value.units == units
+    and rate.text == fixed_point_text(digits, places)
+}
+
+// With a rate and a margin, buying is the exact rate less the margin, and selling is it plus the
+// margin. Otherwise there's neither.
+pub spec fn has_figures(
+  booking: Booking,
+  exact: (Int, Int),
+  margin: Percent?,
+  places: Int,
+  rounding: Rounding,
+) -> Bool {
+  if booking.outcome is :direct(_) | :cross(_) and margin is some(share) {
+    is_figure(booking.buying, moved_digits(exact, -share.units, rounding), places)
+      and is_figure(booking.selling, moved_digits(exact, share.units, rounding), places)
+  } else {
+    has_no_figures(booking)
+  }
+}
+
+pub spec fn has_no_figures(booking: Booking) -> Bool {
+  booking.buying is none and booking.selling is none
+}
+
+// The figure has those digits, unless they're zero or more than a billion.
+pub spec fn is_figure(figure: Rate?, digits: Int, places: Int) -> Bool {
+  if not 0 <= places <= 9 { return false }
+  units = digits * 10.power(9 - places)
+  if not 0 < units <= 1_000_000_000_000_000_000 { return figure is none }
+  figure is some(rate)
     and rate.value.units == units
     and rate.text == fixed_point_text(digits, places)
 }
@@ -226,7 +283,7 @@ proof fn same_along(
   require a.is_alike_for(b, currency, from, to), 1 <= path.size <= 2
 
   claim time_on(a, currency, path, from, to) == time_on(b, currency, path, from, to)
-  claim digits(a, path, currency, from, to) == digits(b, path, currency, from, to)
+  claim exact_rate(a, path, currency, from, to) == exact_rate(b, path, currency, from, to)
   claim exclusions(a, currency, path, from, to) == exclusions(b, currency, path, from, to)
 
   only_mids_matter(a, b, currency, path[0].pair, path[path.size - 1].pair, from, to)

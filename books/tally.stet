@@ -5,9 +5,11 @@ import ./path { cross_path, direct_path }
 import ./report { Booking, Evidence, Outcome, Rate }
 import ./route { Route, takes }
 import ./rules { BadRules, Currency, Rules }
-import ./statement { is_outcome }
+import ./statement { has_figures, has_no_figures, is_figure, is_outcome }
 import /pricing/market { Survey }
-import /pricing/rate { Format, digits_of, moved_rate_of, rate_of, rate_text }
+import /pricing/rate {
+  Format, digits_of, exact_of, moved_digits, moved_rate_of, rate_of, rate_text,
+}
 import /pricing/timeline { fills }
 import /pricing/units { Instant, Length, Margin, Percent, Share }
 
@@ -186,7 +188,7 @@ pub spec fn Tally.is_shown_by(self, booking: Booking, rules: Rules, min_coverage
     and shows(booking.direct, @direct, rules, @open)
     and shows(booking.cross, @cross, rules, @open)
     and if @open == 0 {
-      booking.outcome is :closed
+      booking.outcome is :closed and has_no_figures(booking)
     } else if @direct is some(route) and covers(booking.direct, min_coverage, @open) {
       is_outcome(
         booking.outcome,
@@ -194,6 +196,13 @@ pub spec fn Tally.is_shown_by(self, booking: Booking, rules: Rules, min_coverage
         digits_of(route.legs.map(leg => leg.factor), @format),
         @format.places,
       )
+        and has_figures(
+          booking,
+          exact_of(route.legs.map(leg => leg.factor), @format),
+          @margin,
+          @format.places,
+          @format.rounding,
+        )
     } else if @cross is some(route) and covers(booking.cross, min_coverage, @open) {
       is_outcome(
         booking.outcome,
@@ -201,8 +210,15 @@ pub spec fn Tally.is_shown_by(self, booking: Booking, rules: Rules, min_coverage
         digits_of(route.legs.map(leg => leg.factor), @format),
         @format.places,
       )
+        and has_figures(
+          booking,
+          exact_of(route.legs.map(leg => leg.factor), @format),
+          @margin,
+          @format.places,
+          @format.rounding,
+        )
     } else {
-      booking.outcome is :too_thin
+      booking.outcome is :too_thin and has_no_figures(booking)
     }
 }
 
@@ -305,6 +321,16 @@ fn Tally.buying_and_selling(self, outcome: Outcome) -> (Rate?, Rate?) {
 }
 
 fn Tally.moved_rate_by(self, route: Route, change: Percent) -> Rate? {
+  claim is_figure(
+    result,
+    moved_digits(
+      exact_of(route.legs.map(leg => leg.factor), @format),
+      change.units,
+      @format.rounding,
+    ),
+    @format.places,
+  )
+
   value = try moved_rate_of(route.factors(), change, @format)
   Rate { value, text: rate_text(value, @format) }
 }

@@ -38,8 +38,15 @@ pub fn rate_of(factors: [Factor], format: Format) -> Amount? {
 pub fn moved_rate_of(factors: [Factor], change: Percent, format: Format) -> Amount? {
   require factors.all(factor => factor.average.time > 0), -100 < change < 100
 
+  spec units = moved_digits(exact_of(factors, format), change.units, format.rounding)
+    * 10.power(9 - format.places)
+  claim (result is not none) == (0 < units <= 1_000_000_000_000_000_000)
+  claim if result is some(rate) { rate.units == units }
+
   average = Average { time: 1, total: (whole + change.units) * (median_of_one / whole) }
-  rate_of(factors + [Factor { average, is_inverted: false }], format)
+  all = factors + [Factor { average, is_inverted: false }]
+  proof one_factor_more(factors, all, change.units, format)
+  rate_of(all, format)
 }
 
 // Returns the rate as a count of its last decimal place.
@@ -77,13 +84,35 @@ fn rounded(factors: [Factor], format: Format) -> big.Integer {
   scaled.div_rounded(bottom, format.rounding.mode) else panic("every average is above zero")
 }
 
-// The exact product of the factors, as a count of the rate's last decimal place.
+// The exact product of the factors, as a top and a bottom, in the rate's last decimal place.
+pub spec fn exact_of(factors: [Factor], format: Format) -> (Int, Int) {
+  (numerator(factors) * format.per * 10.power(format.places), denominator(factors))
+}
+
+// That product, rounded to a count of that place.
 pub spec fn digits_of(factors: [Factor], format: Format) -> Int {
-  round_once(
-    numerator(factors) * format.per * 10.power(format.places),
-    denominator(factors),
-    format.rounding,
-  )
+  (top, bottom) = exact_of(factors, format)
+  round_once(top, bottom, format.rounding)
+}
+
+// An exact rate plus `change` hundredths of a percent of it, rounded once.
+pub spec fn moved_digits(exact: (Int, Int), change: Int, rounding: Rounding) -> Int {
+  opaque
+  round_once(exact.0 * (10_000 + change), exact.1 * 10_000, rounding)
+}
+
+proof fn one_factor_more(factors: [Factor], all: [Factor], change: Int, format: Format) {
+  require all.last() is some(last)
+    and all[..all.size - 1] == factors
+    and not last.is_inverted
+    and last.average.time == 1
+    and last.average.total == (10_000 + change) * 400_000
+
+  claim digits_of(all, format) == moved_digits(exact_of(factors, format), change, format.rounding)
+
+  (top, bottom) = exact_of(factors, format)
+  prove exact_of(all, format) == (top * (10_000 + change) * 400_000, bottom * 10_000 * 400_000)
+  scale_is_ignored(top * (10_000 + change), bottom * 10_000, 400_000, format.rounding)
 }
 
 // What each way of rounding means, for a fraction that's above zero.
@@ -106,6 +135,12 @@ proof fn rounds_as_named(quotient: Int, top: Int, bottom: Int, rounding: Roundin
   require top >= 0, bottom > 0, big.is_rounded_quotient(quotient, top, bottom, rounding.mode)
 
   claim quotient == round_once(top, bottom, rounding)
+}
+
+proof fn scale_is_ignored(top: Int, bottom: Int, scale: Int, rounding: Rounding) {
+  require scale > 0
+
+  claim round_once(top * scale, bottom * scale, rounding) == round_once(top, bottom, rounding)
 }
 
 // The Median that stands for a price of exactly 1.
