@@ -14,12 +14,15 @@ import ./books/hours { Hours }
 import ./books/ledger {
   Entry, Ledger, no_time_means_never, none_covered, one_entry_more, still_latest,
 }
-import ./books/path { step }
-import ./books/report { Outcome, Period, Report }
-import ./books/rules { BadRules, Rules, all_differ }
-import ./books/statement { is_booking, is_report, same_booking, same_report }
-import ./books/tally { Tally, follows_coverage }
+import ./books/path { cross_path, direct_path, step }
+import ./books/report { Booking, Outcome, Period, Report }
+import ./books/rules { BadRules, Currency, Rules, all_differ }
+import ./books/statement {
+  exact_rate, is_booking, is_report, margin_is_ignored, same_booking, same_report,
+}
+import ./books/tally { Tally, brackets_rate, follows_coverage }
 import ./pricing/market { Market }
+import ./pricing/rate { moving_keeps_order }
 import ./pricing/tape { Tick }
 import ./pricing/units { Amount, Instant, Length, Share, max_amount }
 
@@ -120,6 +123,12 @@ export fn Builder.new(rules: Rules, period: Period) -> Builder fails BadRules | 
   claim if succeeds and rules.calendar is some(calendar) { calendar.is_sound() }
   claim if succeeds {
     every currency in rules.currencies { rules.has_sound_hours(currency) }
+  }
+
+  claim if succeeds {
+    every currency in rules.currencies {
+      if currency.margin is some(margin) { 0 <= margin < 100 }
+    }
   }
 
   rules.check_names()
@@ -228,6 +237,10 @@ export fn Builder.close(edit self, now: Moment, next: Period) -> Report fails Ba
     every booking in result.bookings { follows_coverage(booking, old @min_coverage) }
   }
 
+  claim if succeeds {
+    every booking in result.bookings { brackets_rate(booking) }
+  }
+
   if next.start >= next.end { fail BadPeriod.empty }
   if next.start < @period.end { fail BadPeriod.overlapping }
   if (now - @period.end).micros() < @max_skew { fail BadPeriod.not_over }
@@ -253,6 +266,7 @@ fn Builder.report(self) -> Report {
 
   claim is_report(result, @ledger(), @period)
   claim every booking in result.bookings { follows_coverage(booking, @min_coverage) }
+  claim every booking in result.bookings { brackets_rate(booking) }
 
   // No microsecond was counted twice.
   prove every tally in @tallies { tally.fits(@rules) }

@@ -243,8 +243,68 @@ pub proof fn always_open_is_no_calendar(
   }
 }
 
-// The builders have taken the same quotes and got equally far, under any calendars and holidays.
-// Two new ones with the same banks, pairs, `max_skew` and period are in step.
+// On the same quotes, a currency's booking is the same apart from its buying and selling rates,
+// whatever margins it and the other currencies have.
+pub proof fn margin_changes_nothing_else(
+  report: Report,
+  other: Report,
+  a: Ledger,
+  b: Ledger,
+  period: Period,
+  i: Int,
+) {
+  require is_report(report, a, period), is_report(other, b, period)
+  require b.rules == Rules { ..a.rules, currencies: b.rules.currencies }, b.entries == a.entries
+  require 0 <= i < min(report.bookings.size, other.bookings.size)
+
+  spec plain = Currency { ..a.rules.currencies[i], margin: none }
+
+  require plain == Currency { ..b.rules.currencies[i], margin: none }
+
+  claim without_figures(report.bookings[i]) == without_figures(other.bookings[i])
+
+  from = period.start.micros()
+  to = period.end.micros()
+  margin_is_ignored(report.bookings[i], a, a.rules.currencies[i], from, to)
+  margin_is_ignored(other.bookings[i], b, b.rules.currencies[i], from, to)
+  same_booking(
+    without_figures(report.bookings[i]),
+    without_figures(other.bookings[i]),
+    a,
+    b,
+    plain,
+    from,
+    to,
+  )
+}
+
+spec fn without_figures(booking: Booking) -> Booking {
+  Booking { ..booking, buying: none, selling: none }
+}
+
+// With a margin of 0, both figures are the rate, in value and in text.
+pub proof fn zero_margin_gives_the_rate(report: Report, ledger: Ledger, period: Period, i: Int) {
+  require is_report(report, ledger, period), 0 <= i < report.bookings.size
+
+  spec booking = report.bookings[i]
+  spec currency = ledger.rules.currencies[i]
+  claim if currency.margin == 0 and booking.outcome is :direct(rate) | :cross(rate) {
+    booking.buying == rate and booking.selling == rate
+  }
+
+  from = period.start.micros()
+  to = period.end.micros()
+  if direct_path(ledger.rules, currency.code) is some(path) {
+    moving_keeps_order(exact_rate(ledger, path, currency, from, to), 0, ledger.rules.rounding)
+  }
+
+  if cross_path(ledger.rules, currency.code) is some(path) {
+    moving_keeps_order(exact_rate(ledger, path, currency, from, to), 0, ledger.rules.rounding)
+  }
+}
+
+// The builders have taken the same quotes and got equally far, under any calendars, holidays and
+// margins. Two new ones with the same banks, pairs, `max_skew` and period are in step.
 spec fn are_in_step(a: Builder, b: Builder) -> Bool {
   a.rules.banks == b.rules.banks
     and a.rules.pairs == b.rules.pairs
@@ -254,8 +314,8 @@ spec fn are_in_step(a: Builder, b: Builder) -> Bool {
     and a.taken == b.taken
 }
 
-// A calendar never changes which quotes are taken: builders that are in step both take a quote or
-// both refuse it, and are then still in step.
+// A calendar or a margin never changes which quotes are taken: builders that are in step both take
+// a quote or both refuse it, and are then still in step.
 pub fn calendar_refuses_no_quote(
   a: Builder,
   b: Builder,

@@ -195,8 +195,9 @@ pub spec fn Ledger.is_alike(self, other: Ledger, from: Int, to: Int) -> Bool {
   }
 }
 
-// The ledgers' rules differ at most in their calendars. Those open the currency for the same part
-// of that time, and the ledgers give each bank the same say in that part.
+// The ledgers' rules differ at most in their calendars and their lists of currencies. They open
+// this currency for the same part of that time, and the ledgers give each bank the same say in that
+// part.
 pub spec fn Ledger.is_alike_for(
   self,
   other: Ledger,
@@ -204,7 +205,8 @@ pub spec fn Ledger.is_alike_for(
   from: Int,
   to: Int,
 ) -> Bool {
-  other.rules == Rules { ..@rules, calendar: other.rules.calendar }
+  other.rules
+      == Rules { ..@rules, calendar: other.rules.calendar, currencies: other.rules.currencies }
     and every now in from..to {
       @rules.is_open(currency, now) == other.rules.is_open(currency, now)
     }

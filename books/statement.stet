@@ -293,3 +293,50 @@ proof fn same_along(
       == times_left_out(b, currency, step.pair, from, to)
   }
 }
+
+// A booking without its two figures is the one for the same currency with no margin.
+pub proof fn margin_is_ignored(
+  booking: Booking,
+  ledger: Ledger,
+  currency: Currency,
+  from: Instant,
+  to: Instant,
+) {
+  require is_booking(booking, ledger, currency, from, to)
+
+  claim is_booking(
+    Booking { ..booking, buying: none, selling: none },
+    ledger,
+    Currency { ..currency, margin: none },
+    from,
+    to,
+  )
+
+  if direct_path(ledger.rules, currency.code) is some(path) {
+    ignored_along(ledger, path, currency, from, to)
+  }
+
+  if cross_path(ledger.rules, currency.code) is some(path) {
+    ignored_along(ledger, path, currency, from, to)
+  }
+}
+
+proof fn ignored_along(
+  ledger: Ledger,
+  path: [Step],
+  currency: Currency,
+  from: Instant,
+  to: Instant,
+) {
+  require 1 <= path.size <= 2
+
+  spec plain = Currency { ..currency, margin: none }
+  claim time_on(ledger, currency, path, from, to) == time_on(ledger, plain, path, from, to)
+  claim exact_rate(ledger, path, currency, from, to) == exact_rate(ledger, path, plain, from, to)
+  claim exclusions(ledger, currency, path, from, to) == exclusions(ledger, plain, path, from, to)
+
+  prove every step in path {
+    times_left_out(ledger, currency, step.pair, from, to)
+      == times_left_out(ledger, plain, step.pair, from, to)
+  }
+}

@@ -8,7 +8,7 @@ import ./rules { BadRules, Currency, Rules }
 import ./statement { has_figures, has_no_figures, is_figure, is_outcome }
 import /pricing/market { Survey }
 import /pricing/rate {
-  Format, digits_of, exact_of, moved_digits, moved_rate_of, rate_of, rate_text,
+  Format, digits_of, exact_of, moved_digits, moved_rate_of, moving_keeps_order, rate_of, rate_text,
 }
 import /pricing/timeline { fills }
 import /pricing/units { Instant, Length, Margin, Percent, Share }
@@ -244,6 +244,7 @@ pub fn Tally.booking(self, rules: Rules, min_coverage: Share) -> Booking {
 
   claim @is_shown_by(result, rules, min_coverage)
   claim follows_coverage(result, min_coverage)
+  claim brackets_rate(result)
   claim if result.outcome is :direct(rate) {
     @direct is some(route) and rate_of(route.factors(), @format) == rate.value
   }
@@ -321,15 +322,18 @@ fn Tally.buying_and_selling(self, outcome: Outcome) -> (Rate?, Rate?) {
 }
 
 fn Tally.moved_rate_by(self, route: Route, change: Percent) -> Rate? {
-  claim is_figure(
-    result,
-    moved_digits(
-      exact_of(route.legs.map(leg => leg.factor), @format),
-      change.units,
-      @format.rounding,
-    ),
-    @format.places,
-  )
+  spec exact = exact_of(route.legs.map(leg => leg.factor), @format)
+  spec unmoved =
+    digits_of(route.legs.map(leg => leg.factor), @format) * 10.power(9 - @format.places)
+
+  claim if result is some(moved) {
+    (if change <= 0 { moved.value.units <= unmoved })
+      and (if change >= 0 { moved.value.units >= unmoved })
+  } by {
+    moving_keeps_order(exact, change.units, @format.rounding)
+  }
+
+  claim is_figure(result, moved_digits(exact, change.units, @format.rounding), @format.places)
 
   value = try moved_rate_of(route.factors(), change, @format)
   Rate { value, text: rate_text(value, @format) }
@@ -346,6 +350,17 @@ pub spec fn follows_coverage(booking: Booking, min_coverage: Share) -> Bool {
     :out_of_range => has_direct or has_cross
     :too_thin => open > 0 and not has_direct and not has_cross
     :closed => open == 0 and booking.direct is none and booking.cross is none
+  }
+}
+
+// Buying is above zero and never above the rate, and selling is never below it. There's neither
+// without a rate.
+pub spec fn brackets_rate(booking: Booking) -> Bool {
+  if booking.outcome is :direct(rate) | :cross(rate) {
+    (if booking.buying is some(buying) { 0 < buying.value <= rate.value })
+      and (if booking.selling is some(selling) { selling.value >= rate.value })
+  } else {
+    booking.buying is none and booking.selling is none
   }
 }
 

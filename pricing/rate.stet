@@ -137,6 +137,26 @@ proof fn rounds_as_named(quotient: Int, top: Int, bottom: Int, rounding: Roundin
   claim quotient == round_once(top, bottom, rounding)
 }
 
+// Rounding never takes a rate that was moved one way to the other side of the rate itself.
+pub proof fn moving_keeps_order(exact: (Int, Int), change: Int, rounding: Rounding) {
+  spec digits = round_once(exact.0, exact.1, rounding)
+  spec moved = moved_digits(exact, change, rounding)
+  claim if change == 0 { moved == digits }
+  claim if exact.0 >= 0 {
+    if change < 0 { moved <= digits } else { moved >= digits }
+  }
+
+  scale_is_ignored(exact.0, exact.1, 10_000, rounding)
+  rounding_keeps_order(exact.0 * (10_000 + change), exact.0 * 10_000, exact.1 * 10_000, rounding)
+  rounding_keeps_order(exact.0 * 10_000, exact.0 * (10_000 + change), exact.1 * 10_000, rounding)
+}
+
+proof fn rounding_keeps_order(low: Int, high: Int, bottom: Int, rounding: Rounding) {
+  claim if low <= high {
+    round_once(low, bottom, rounding) <= round_once(high, bottom, rounding)
+  }
+}
+
 proof fn scale_is_ignored(top: Int, bottom: Int, scale: Int, rounding: Rounding) {
   require scale > 0
 
@@ -148,6 +168,8 @@ const median_of_one = 4_000_000_000
 
 // The exact product of the factors is `numerator` over `denominator`.
 pub spec fn numerator(factors: [Factor]) -> Int {
+  claim result >= 0
+
   last = factors.last() else return 1
   numerator(factors[..factors.size - 1])
     * if last.is_inverted { last.average.time * 4_000_000_000 } else { last.average.total }
