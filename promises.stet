@@ -266,6 +266,8 @@ pub proof fn margin_changes_nothing_else(
   from = period.start.micros()
   to = period.end.micros()
   margin_is_ignored(report.bookings[i], a, a.rules.currencies[i], from, to)
+
+  // The other booking is also the one for `plain`, and there's only one such booking.
   margin_is_ignored(other.bookings[i], b, b.rules.currencies[i], from, to)
   same_booking(
     without_figures(report.bookings[i]),

@@ -334,9 +334,4 @@ proof fn ignored_along(
   claim time_on(ledger, currency, path, from, to) == time_on(ledger, plain, path, from, to)
   claim exact_rate(ledger, path, currency, from, to) == exact_rate(ledger, path, plain, from, to)
   claim exclusions(ledger, currency, path, from, to) == exclusions(ledger, plain, path, from, to)
-
-  prove every step in path {
-    times_left_out(ledger, currency, step.pair, from, to)
-      == times_left_out(ledger, plain, step.pair, from, to)
-  }
 }

@@ -148,6 +148,8 @@ pub proof fn moving_keeps_order(exact: (Int, Int), change: Int, rounding: Roundi
 
   scale_is_ignored(exact.0, exact.1, 10_000, rounding)
   rounding_keeps_order(exact.0 * (10_000 + change), exact.0 * 10_000, exact.1 * 10_000, rounding)
+
+  // That was for a move down, and this is for a move up.
   rounding_keeps_order(exact.0 * 10_000, exact.0 * (10_000 + change), exact.1 * 10_000, rounding)
 }
 
