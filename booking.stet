@@ -18,7 +18,8 @@ import ./books/path { cross_path, direct_path, step }
 import ./books/report { Booking, Outcome, Period, Report }
 import ./books/rules { BadRules, Currency, Rules, all_differ }
 import ./books/statement {
-  exact_rate, is_booking, is_report, margin_is_ignored, same_booking, same_report,
+  exact_rate, has_no_figures, is_booking, is_enough, is_report, margin_is_ignored, same_booking,
+  same_report,
 }
 import ./books/tally { Tally, brackets_rate, follows_coverage }
 import ./pricing/market { Market }

@@ -31,6 +31,26 @@ pub proof fn no_rate_without_quotes(report: Report, ledger: Ledger, period: Peri
   }
 }
 
+// Whichever route a rate is booked by, no route with enough coverage gives more than twice as much
+// as another.
+pub proof fn no_rate_is_contradicted(report: Report, ledger: Ledger, period: Period, i: Int) {
+  require is_report(report, ledger, period), 0 <= i < report.bookings.size
+
+  spec booking = report.bookings[i]
+  spec currency = ledger.rules.currencies[i]
+  spec from = period.start.micros()
+  spec to = period.end.micros()
+  claim if (booking.outcome is :direct(_) | :cross(_) or not has_no_figures(booking))
+      and direct_path(ledger.rules, currency.code) is some(direct)
+      and cross_path(ledger.rules, currency.code) is some(cross)
+      and is_enough(ledger, currency, direct, from, to)
+      and is_enough(ledger, currency, cross, from, to) {
+    (top, bottom) = exact_rate(ledger, direct, currency, from, to)
+    (cross_top, cross_bottom) = exact_rate(ledger, cross, currency, from, to)
+    top * cross_bottom <= 2 * cross_top * bottom and cross_top * bottom <= 2 * top * cross_bottom
+  }
+}
+
 // A quote that's wider than its pair's limit leaves no trace on any report, now or later.
 pub fn wide_quote_leaves_no_trace(builder: Builder, quote: Quote, now: Moment) -> ProofOnly<Bool> {
   claim if is_wider_than_limit(quote, builder.rules) { result }

@@ -29,8 +29,10 @@ pub data Booking {
 
 // With `too_thin`, neither route had enough coverage. With `out_of_range`, one did, but its rate
 // rounds to zero or to more than a billion, so the currency needs another `per` or `places`. With
-// `closed`, it had no open time. That's listed last so that the others keep their numbers in C.
-pub type Outcome = too_thin | out_of_range | direct(Rate) | cross(Rate) | closed
+// `closed`, it had no open time. With `routes_disagree`, both routes had enough coverage, and one's
+// exact rate is more than twice the other's. A new case goes last, so that the others keep their
+// numbers in C.
+pub type Outcome = too_thin | out_of_range | direct(Rate) | cross(Rate) | closed | routes_disagree
 
 // `text` is `value` written with the currency's number of places.
 pub data Rate { value: Amount, text: Text }

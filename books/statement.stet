@@ -6,7 +6,7 @@ import ./report { Booking, Evidence, Exclusion, Outcome, Period, Rate, Report }
 import ./route { exclusions_on }
 import ./rules { Currency }
 import /pricing/market { LeftOut }
-import /pricing/rate { Rounding, moved_digits, round_once }
+import /pricing/rate { Rounding, is_far_from, moved_digits, round_once }
 import /pricing/units { Instant, Percent }
 
 pub spec fn is_report(report: Report, ledger: Ledger, period: Period) -> Bool {
@@ -41,6 +41,8 @@ pub spec fn is_booking(
     and is_evidence(booking.cross, ledger, currency, cross, from, to)
     and if open == 0 {
       booking.outcome is :closed and has_no_figures(booking)
+    } else if routes_disagree(ledger, currency, from, to) {
+      booking.outcome is :routes_disagree and has_no_figures(booking)
     } else if direct is some(path) and is_enough(ledger, currency, path, from, to) {
       is_outcome(booking.outcome, false, digits(ledger, path, currency, from, to), currency.places)
         and has_figures(
@@ -62,6 +64,18 @@ pub spec fn is_booking(
     } else {
       booking.outcome is :too_thin and has_no_figures(booking)
     }
+}
+
+// Both routes have enough coverage, and their exact rates are far apart.
+spec fn routes_disagree(ledger: Ledger, currency: Currency, from: Instant, to: Instant) -> Bool {
+  direct_path(ledger.rules, currency.code) is some(direct)
+    and cross_path(ledger.rules, currency.code) is some(cross)
+    and is_enough(ledger, currency, direct, from, to)
+    and is_enough(ledger, currency, cross, from, to)
+    and is_far_from(
+      exact_rate(ledger, direct, currency, from, to),
+      exact_rate(ledger, cross, currency, from, to),
+    )
 }
 
 // The number of the currency's open microseconds at which all of a path's pairs have a price.

@@ -348,6 +348,7 @@ pub spec fn follows_coverage(booking: Booking, min_coverage: Share) -> Bool {
     :direct(_) => has_direct
     :cross(_) => has_cross and not has_direct
     :out_of_range => has_direct or has_cross
+    :routes_disagree => has_direct and has_cross
     :too_thin => open > 0 and not has_direct and not has_cross
     :closed => open == 0 and booking.direct is none and booking.cross is none
   }

@@ -95,6 +95,12 @@ pub spec fn digits_of(factors: [Factor], format: Format) -> Int {
   round_once(top, bottom, format.rounding)
 }
 
+// Either exact rate is more than twice the other.
+pub spec fn is_far_from(a: (Int, Int), b: (Int, Int)) -> Bool {
+  opaque
+  a.0 * b.1 > 2 * b.0 * a.1 or b.0 * a.1 > 2 * a.0 * b.1
+}
+
 // An exact rate plus `change` hundredths of a percent of it, rounded once.
 pub spec fn moved_digits(exact: (Int, Int), change: Int, rounding: Rounding) -> Int {
   opaque

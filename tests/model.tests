@@ -210,6 +210,14 @@ fn expect_as_modeled(
 
   expect booking.direct == direct?.evidence and booking.cross == cross?.evidence
 
+  if direct?.rate is some(one)
+      and cross?.rate is some(other)
+      and (one.plus(one).is_below(other) or other.plus(other).is_below(one)) {
+    expect booking.outcome == :routes_disagree
+    expect booking.buying is none and booking.selling is none
+    return
+  }
+
   exact = direct?.rate else cross?.rate
   if exact is some(rate) {
     digits = rate.times(ratio(currency.per * 10.pow(currency.places), 1)).rounded(rules.rounding)
@@ -241,6 +249,14 @@ const usual_prices: List<(Text, Amount)> = [
   ("JPY/KRW", 9.1),
   ("USD/KRW", 1370),
 ]
+
+// One pair is quoted in the wrong unit. Twice and half the price are on the edge of disagreeing.
+fn prices_with_wrong_unit(edit rng: random.Rng) -> List<(Text, Amount)> {
+  var prices = copy usual_prices
+  edit wrong = prices[rng.below(prices.size)]
+  wrong.1 = Amount.units(wrong.1.units * [1, 50, 200, 10_000][rng.below(4)] / 100)
+  prices
+}
 
 // Each is a home currency, and one to go through. The last asks for no crosses.
 const houses: List<(Text, Text)> = [
@@ -332,8 +348,14 @@ fn random_holidays(edit rng: random.Rng, near: time.Date) -> List<Holiday> {
 
 // Prices are mostly on a coarse grid, so that there are ties. Some spreads are near the limits, and
 // some stamps are too far from `now`.
-fn random_quote(edit rng: random.Rng, rules: Rules, now: Moment, beat: Duration) -> Logged {
-  (pair, usual) = usual_prices[rng.below(usual_prices.size)]
+fn random_quote(
+  edit rng: random.Rng,
+  rules: Rules,
+  prices: [(Text, Amount)],
+  now: Moment,
+  beat: Duration,
+) -> Logged {
+  (pair, usual) = prices[rng.below(prices.size)]
   bid = Amount.units(
     usual.units / 1000 * if rng.chance(0.1) { 1100 } else { rng.between(997, 1003) }
   )
@@ -350,18 +372,23 @@ fn random_period(edit rng: random.Rng, after: Moment, beat: Duration) -> Period 
 }
 
 // Runs three periods, and returns their bookings.
-fn run_against_model(seed: Int, has_calendar: Bool = false) -> List<Booking> {
+fn run_against_model(
+  seed: Int,
+  has_calendar: Bool = false,
+  has_wrong_unit: Bool = false,
+) -> List<Booking> {
   var rng = random.new(seed)
   beat = beat_lengths[rng.below(beat_lengths.size)]
   var rules = random_rules(edit rng, beat)
   origin = if has_calendar { add_calendar(edit rules, edit rng, beat) } else { Moment.epoch() }
+  prices = if has_wrong_unit { prices_with_wrong_unit(edit rng) } else { usual_prices }
   var now = origin - beat * 20, period = random_period(edit rng, now, beat)
   var builder = Builder.new(rules, period), log = List<Logged>(), bookings = List<Booking>()
   for _ in 0..3 {
     closing_time = period.end + rules.max_skew + beat * rng.below(6)
     while now < closing_time {
       for _ in 0..rng.below(3 * rules.banks.size) {
-        quote = random_quote(edit rng, rules, now, beat)
+        quote = random_quote(edit rng, rules, prices, now, beat)
         is_taken = push(edit builder, quote, now)
         is_timely = (quote.stamp - now).abs() <= rules.max_skew
         expect is_taken == (is_timely and not is_too_wide(rules, quote))
@@ -408,7 +435,23 @@ test "every report agrees with the model, under a calendar" (seed: Int) {
   _ = run_against_model(seed, has_calendar: true)
 }
 
-test "the random runs reach every outcome, with and without each figure" {
+test "every report agrees with the model, when a pair has the wrong unit" (
+  seed: Int,
+  has_calendar: Bool,
+) {
+  set_time_limit(120s)
+  _ = run_against_model(seed, has_calendar, has_wrong_unit: true)
+}
+
+test "the random runs with a wrong unit often have routes that disagree" {
+  set_time_limit(120s)
+  outcomes = List
+    .filled_by(80, seed => run_against_model(seed, has_wrong_unit: true))
+    .flat_map(run => run.map(booking => booking.outcome))
+  expect outcomes.count(outcome => outcome is :routes_disagree) >= 10
+}
+
+test "the random runs reach every other outcome, with and without each figure" {
   set_time_limit(120s)
   bookings = List.filled_by(40, seed => run_against_model(seed)).flat_map(run => run)
   outcomes = bookings.map(booking => booking.outcome)
