@@ -8,7 +8,8 @@ import ./rules { BadRules, Currency, Rules }
 import ./statement { has_figures, has_no_figures, is_figure, is_outcome }
 import /pricing/market { Survey }
 import /pricing/rate {
-  Format, digits_of, exact_of, moved_digits, moved_rate_of, moving_keeps_order, rate_of, rate_text,
+  Format, are_far_apart, digits_of, exact_of, is_far_from, moved_digits, moved_rate_of,
+  moving_keeps_order, rate_of, rate_text,
 }
 import /pricing/timeline { fills }
 import /pricing/units { Instant, Length, Margin, Percent, Share }
@@ -179,7 +180,8 @@ pub fn Tally.clear(edit self) {
   if edit @cross is some(route) { route.clear() }
 }
 
-// The booking shows the tally's totals, and the rate by the first route that has enough coverage.
+// The booking shows the tally's totals, and the rate by the first route that has enough coverage,
+// unless both have and they disagree.
 pub spec fn Tally.is_shown_by(self, booking: Booking, rules: Rules, min_coverage: Share) -> Bool {
   opaque
   booking.currency == @code
@@ -189,6 +191,8 @@ pub spec fn Tally.is_shown_by(self, booking: Booking, rules: Rules, min_coverage
     and shows(booking.cross, @cross, rules, @open)
     and if @open == 0 {
       booking.outcome is :closed and has_no_figures(booking)
+    } else if @routes_disagree(booking, min_coverage) {
+      booking.outcome is :routes_disagree and has_no_figures(booking)
     } else if @direct is some(route) and covers(booking.direct, min_coverage, @open) {
       is_outcome(
         booking.outcome,
@@ -220,6 +224,17 @@ pub spec fn Tally.is_shown_by(self, booking: Booking, rules: Rules, min_coverage
     } else {
       booking.outcome is :too_thin and has_no_figures(booking)
     }
+}
+
+spec fn Tally.routes_disagree(self, booking: Booking, min_coverage: Share) -> Bool {
+  @direct is some(direct)
+    and @cross is some(cross)
+    and covers(booking.direct, min_coverage, @open)
+    and covers(booking.cross, min_coverage, @open)
+    and is_far_from(
+      exact_of(direct.legs.map(leg => leg.factor), @format),
+      exact_of(cross.legs.map(leg => leg.factor), @format),
+    )
 }
 
 spec fn shows(evidence: Evidence?, route: Route?, rules: Rules, open: Length) -> Bool {
@@ -277,7 +292,15 @@ pub fn Tally.booking(self, rules: Rules, min_coverage: Share) -> Booking {
   direct = @direct.map(route => route.evidence(rules, @open))
   cross = @cross.map(route => route.evidence(rules, @open))
   outcome = if @direct is some(route) and is_enough(direct, min_coverage) {
-    if @rate_by(route) is some(rate) { Outcome.direct(rate) } else { :out_of_range }
+    if @cross is some(other)
+        and is_enough(cross, min_coverage)
+        and are_far_apart(route.factors(), other.factors(), @format) {
+      Outcome.routes_disagree
+    } else if @rate_by(route) is some(rate) {
+      Outcome.direct(rate)
+    } else {
+      :out_of_range
+    }
   } else if @cross is some(route) and is_enough(cross, min_coverage) {
     if @rate_by(route) is some(rate) { Outcome.cross(rate) } else { :out_of_range }
   } else {

@@ -69,6 +69,30 @@ fn rounded(factors: [Factor], format: Format) -> big.Integer {
     )
   }
 
+  (top, bottom) = fraction_of(factors, format)
+  top.div_rounded(bottom, format.rounding.mode) else panic("every average is above zero")
+}
+
+// Returns whether either product is more than twice the other, before any rounding.
+pub fn are_far_apart(factors: [Factor], others: [Factor], format: Format) -> Bool {
+  require factors.all(factor => factor.average.time > 0)
+  require others.all(factor => factor.average.time > 0)
+
+  claim result == is_far_from(exact_of(factors, format), exact_of(others, format))
+
+  (top, bottom) = fraction_of(factors, format)
+  (other_top, other_bottom) = fraction_of(others, format)
+  one = top.mul(other_bottom)
+  other = other_top.mul(bottom)
+  one.compare(other.mul_int(2)) > 0 or other.compare(one.mul_int(2)) > 0
+}
+
+fn fraction_of(factors: [Factor], format: Format) -> (big.Integer, big.Integer) {
+  require factors.all(factor => factor.average.time > 0)
+
+  claim (result.0.value(), result.1.value()) == exact_of(factors, format)
+  claim result.0.value() > 0 and result.1.value() > 0
+
   var top = big.Integer.from_int(1), bottom = big.Integer.from_int(1)
   for i, factor in factors {
     invariant top.value() == numerator(factors[..i]) and bottom.value() == denominator(factors[..i])
@@ -80,8 +104,7 @@ fn rounded(factors: [Factor], format: Format) -> big.Integer {
     bottom = bottom.mul(if factor.is_inverted { total } else { total_at_par })
   }
 
-  scaled = top.mul_int(format.per).mul_int(10.pow(format.places))
-  scaled.div_rounded(bottom, format.rounding.mode) else panic("every average is above zero")
+  (top.mul_int(format.per).mul_int(10.pow(format.places)), bottom)
 }
 
 // The exact product of the factors, as a top and a bottom, in the rate's last decimal place.

@@ -30,6 +30,19 @@ printf '0 0 Aoba USD/THB 149.25 150.75\n0 0 Aoba USD/THB 149.25 150.750000001\n'
   dist/feed 0 60 > /dev/null 2> dist/limit.err
 echo "line 2: the spread is too wide" | diff - dist/limit.err
 
+# The euro's direct quotes are per 100.
+for bank in Aoba Botan; do
+  printf "0 0 $bank %s\n" 'USD/JPY 150 150' 'EUR/USD 1.08 1.08' 'EUR/JPY 16200 16200'
+done | dist/feed 0 30 > dist/unit.out
+grep -v '^    without' dist/unit.out | sed -n 2,6p > dist/unit.lines
+diff - dist/unit.lines <<END
+1 USD = 150.00 JPY
+  direct USD/JPY: 100.00% covered
+1 EUR has no rate: its routes disagree
+  direct EUR/JPY: 100.00% covered
+  cross EUR/USD USD/JPY: 100.00% covered
+END
+
 # A line that can't be read is skipped, and each period up to the last quote gets a report.
 printf 'nonsense\n130000 130000 Aoba USD/JPY 150 150\n' | dist/feed 0 60 > dist/quiet.out 2> dist/quiet.err
 echo "line 1: that isn't a quote" | diff - dist/quiet.err

@@ -93,6 +93,7 @@ enum class Outcome {
   direct = booking_Outcome_direct,
   cross = booking_Outcome_cross,
   closed = booking_Outcome_closed,
+  routes_disagree = booking_Outcome_routes_disagree,
 };
 
 struct Rate { Amount value; std::string text; };

@@ -63,6 +63,7 @@ static void print(const Report &report, const Rules &rules) {
       case Outcome::too_thin: answer = " has no rate: too little coverage"; break;
       case Outcome::out_of_range: answer = " has no rate: it doesn't fit its unit and places"; break;
       case Outcome::closed: answer = " has no rate: it's closed"; break;
+      case Outcome::routes_disagree: answer = " has no rate: its routes disagree"; break;
     }
     std::printf("%s %s%s\n", std::to_string(item.per).c_str(), item.currency.c_str(), answer.c_str());
     print("direct", item.direct);

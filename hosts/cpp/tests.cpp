@@ -240,6 +240,22 @@ static void test_everyones_holidays_arrive() {
 
 // A caller may have logged an outcome by its number.
 static_assert(static_cast<int>(Outcome::too_thin) == 0 && static_cast<int>(Outcome::cross) == 3);
+static_assert(static_cast<int>(Outcome::closed) == 4);
+
+static void test_routes_that_disagree_arrive_with_no_figures() {
+  Rules rules = sample_rules();
+  rules.currencies = {{"EUR", 1, 2, {}, Percent{1'00}}};
+  Builder builder(rules, first_minute);
+  for (const char *bank : {"Aoba", "Botan"}) {
+    for (const auto &[pair, price] : {std::pair{"USD/JPY", "150"}, {"EUR/USD", "1.08"}, {"EUR/JPY", "16200"}}) {
+      EXPECT(!builder.push(quote(bank, pair, price, start), start));
+    }
+  }
+
+  const Booking euro = builder.close(start + 62s, second_minute).bookings.at(0);
+  EXPECT(euro.outcome == Outcome::routes_disagree && !euro.rate && !euro.buying && !euro.selling);
+  EXPECT(euro.open == 60s && euro.direct.value().covered == 60s && euro.cross.value().covered == 60s);
+}
 
 static void test_a_bad_calendar_throws() {
   Rules rules = sample_rules();
@@ -383,6 +399,7 @@ int main() {
   test_currencies_and_prices_arrive();
   test_the_offset_and_each_weekdays_sessions_arrive();
   test_everyones_holidays_arrive();
+  test_routes_that_disagree_arrive_with_no_figures();
   test_a_bad_calendar_throws();
   test_each_currencys_margin_and_figures_arrive();
   test_a_bad_margin_throws();
