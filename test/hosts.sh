@@ -101,6 +101,9 @@ gives_up "a time is out of range" 253402300800 253402300800 < /dev/null
 gives_up "can't read the log" 1799283300 60 < hosts > dist/unread.out
 test ! -s dist/unread.out
 
+build memory
+dist/memory
+
 build load
 dist/load
 
