@@ -2,8 +2,10 @@
 #include <sys/wait.h>
 #include <unistd.h>
 
+#include <algorithm>
 #include <cstdio>
 #include <functional>
+#include <thread>
 
 #include "booking.hpp"
 #include "scarce.hpp"
@@ -111,9 +113,118 @@ static void test_one_failed_allocation_loses_no_report() {
   }
 }
 
+static std::string text_of(const std::string &text) { return text; }
+static std::string text_of(std::optional<Refusal> refusal) { return refusal ? message(*refusal) : "taken"; }
+static std::string text_of(std::optional<Amount> price) { return price ? std::to_string(price->billionths) : "none"; }
+
+static std::string text_of(const Report &report) {
+  std::string text = std::to_string(report.period.start.time_since_epoch().count());
+  for (const Booking &item : report.bookings) {
+    text += " " + item.currency + " " + std::to_string(static_cast<int>(item.outcome));
+    for (const auto &rate : {item.rate, item.buying, item.selling}) text += " " + (rate ? rate->text : "none");
+    for (const auto &evidence : {item.direct, item.cross}) {
+      if (!evidence) continue;
+      text += " " + std::to_string(evidence->covered.count());
+      for (const std::string &pair : evidence->pairs) text += " " + pair;
+      for (const Exclusion &out : evidence->exclusions) text += " " + out.bank + std::to_string(out.stale.count());
+    }
+  }
+  return text;
+}
+
+// Makes a call, and counts only the allocations inside it. Any other exception ends the process.
+template <class Call> static std::string answer_to(Call call) {
+  try {
+    scarce::is_counting = true;
+    const auto result = call();
+    scarce::is_counting = false;
+    return text_of(result);
+  } catch (const std::invalid_argument &error) {
+    scarce::is_counting = false;
+    return error.what();
+  } catch (const Stopped &) {
+    scarce::is_counting = false;
+    return "stopped";
+  }
+}
+
+// Makes every kind of call, with every kind of answer, and returns the answers. A call that stops is
+// tried once more. With `has_threads`, each call is its thread's first.
+static std::vector<std::string> session(bool has_threads) {
+  std::vector<std::string> answers;
+  const auto ask = [&](auto call) {
+    std::string answer = "stopped";
+    for (int tries = 0; tries < 2 && answer == "stopped"; tries++) {
+      const auto run = [&] { answer = answer_to(call); };
+      has_threads ? std::thread(run).join() : run();
+    }
+    answers.push_back(answer);
+  };
+
+  // The long name doesn't fit inside a std::string.
+  Rules rules = readme_rules();
+  rules.banks.push_back("a bank that never quotes");
+  for (const char *name : {"EUR/JPY", "EUR/USD"}) rules.pairs.push_back({name, 60s, Percent{50}, 1});
+  rules.currencies.push_back({"EUR", 1'000, 9, {{2027, 1, 4}}, Percent{1'00}});
+  rules.calendar = Calendar{9h, {{Weekday::thursday, 9h, 17h}}, {{2027, 1, 1}}};
+  Rules bad_via = rules, not_utf8 = rules;
+  bad_via.via = "usd";
+  not_utf8.home = "\xff";
+
+  std::optional<Builder> builder;
+  const auto make = [&](const Rules &given, Period period) {
+    ask([&] { return builder.emplace(given, period), std::string("made"); });
+  };
+  make(bad_via, first);
+  make(not_utf8, first);
+  make(rules, {start, start});
+  make(rules, {start, Time::max()});
+  make(rules, first);
+  if (!builder) return answers;
+
+  const auto push = [&](Quote quote, Time now) { ask([&] { return builder->push(quote, now); }); };
+  const auto close = [&](Time now, Period then) { ask([&] { return builder->close(now, then); }); };
+  for (const Time now : {start, start + 30s, end + 1s}) {
+    for (const char *bank : {"Aoba", "Botan", "Daiko"}) push(dollar(bank, now), now);
+    push({"Aoba", "EUR/USD", {1'080'000'000}, {1'080'000'000}, now}, now);
+    push({"Aoba", "EUR/JPY", {163'000'000'000}, {163'000'000'000}, now}, now);
+  }
+  push(dollar("Aoba", end), Time::max());
+  close(end, next);
+  close(Time::max(), next);
+  close(end + 2s, first);
+  close(end + 2s, next);
+  close(next.end + 2s, {next.end, next.end + 60s});
+
+  for (int n = 0; n <= static_cast<int>(Refusal::too_wide); n++) ask([&] { return message(static_cast<Refusal>(n)); });
+  for (const char *text : {"150.125", "NaN"}) ask([&] { return read_price(text); });
+  ask([&] { return builder.reset(), std::string("destroyed"); });
+  return answers;
+}
+
+// So a quote or a report that was lost with no `Stopped` shows as a later answer that's changed.
+static void test_every_answer_is_usual_or_stopped(bool has_threads) {
+  const std::vector<std::string> usual = session(has_threads);
+  const long allocations = scarce::count.exchange(0);
+  failures += allocations == 0 || std::count(usual.begin(), usual.end(), "stopped") > 0;
+  for (long n = 0; n < allocations; n++) {
+    for (const long last : {n, n + 1, LONG_MAX}) {
+      passes("allocations " + std::to_string(n) + " to " + std::to_string(last) + " of a session", [&] {
+        scarce::first_to_fail = n;
+        scarce::last_to_fail = last;
+        const std::vector<std::string> answers = session(has_threads);
+        return std::equal(answers.begin(), answers.end(), usual.begin(), [](const auto &given, const auto &right) {
+          return given == right || given == "stopped";
+        });
+      });
+    }
+  }
+}
+
 int main() {
   test_calls_with_no_memory_left();
   test_one_failed_allocation_loses_no_report();
+  for (const bool has_threads : {false, true}) test_every_answer_is_usual_or_stopped(has_threads);
   if (failures > 0) return 1;
   std::puts("The memory tests passed.");
 }
