@@ -21,6 +21,7 @@
 15. A margin never changes which quotes are taken, or any booking's outcome, rate, open time or evidence.
 16. There's no buying or selling rate without a rate.
 17. No rate is booked when both routes have enough coverage and one is more than twice the other.
+18. Running out of memory inside a call never ends the feed program, or loses a report without a `Stopped`.
 
 ## Other rules
 - The caller sets the limits, and there are no defaults. Age, distance, spread and the number of banks are set for each pair.
@@ -44,6 +45,7 @@
 - A bank that has never quoted a pair is reported as stale. Exclusions cover all of the currency's open time, on both routes, whichever was used.
 - The routes' exact rates are compared, each over its own covered time, and exactly twice isn't a disagreement. `routes_disagree` comes before `out_of_range`, and affects no other currency, even one that crosses through the same pairs.
 - Otherwise, a rate that rounds to zero or to more than a billion is reported as `out_of_range`, and the other route isn't tried.
+- Any `Stopped` from `push` or `close` loses that builder, even if the call would only have been refused.
 - feed.cpp skips, with a warning, a line that's unreadable, refused or has no newline. Such a line doesn't move its time on. It takes the log's end to mean that the banks went silent, and reports on the period that the log ends in.
 - Rules are refused if they list the home currency among those to book, or a currency that no pairs lead home from.
 - Rules are refused if a `max_spread` isn't from 0 to 100, and the message names the pair.

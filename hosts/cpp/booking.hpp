@@ -1,15 +1,17 @@
-// The booking library for C++17. This only converts values, frees memory and takes a lock. What
-// each field means is in booking.h, which is generated with the library.
+// The booking library for C++17. This only converts values and errors, frees memory and takes a
+// lock. What each field means is in booking.h, which is generated with the library.
 #pragma once
 
 #include <chrono>
 #include <cstdint>
 #include <memory>
 #include <mutex>
+#include <new>
 #include <optional>
 #include <stdexcept>
 #include <string>
 #include <string_view>
+#include <type_traits>
 #include <vector>
 
 // Otherwise the handle's type is hidden, and gcc warns about each class that holds one.
@@ -119,10 +121,28 @@ struct Booking {
 
 struct Report { Period period; std::vector<Booking> bookings; };
 
-// The library stopped partway through a call, as when memory runs out. That Builder is lost.
+// A call stopped partway through, as when memory runs out. If it was a Builder's, that Builder is
+// lost, and all its later calls throw this too.
 struct Stopped : std::runtime_error { using std::runtime_error::runtime_error; };
 
 namespace detail {
+
+// This is made as the program starts. Making an exception's message takes memory, but a copy doesn't.
+inline const Stopped out_of_memory{"Memory"};
+
+// Whatever allocates in C++ has to be inside this, even the making of another exception.
+template <class Call> auto or_stopped(Call call) {
+  try {
+    return call();
+  } catch (const std::bad_alloc &) {
+    throw out_of_memory;
+  }
+}
+
+// An export that may stop has to be called in its `try` form, since the plain one would abort.
+inline void check(booking_TryStatus status) {
+  if (status != booking_RETURNED) throw Stopped(booking_stopped());
+}
 
 // Frees one of the library's values at the end of a scope.
 template <class T> auto owner(T &value, void (*drop)(T *)) {
@@ -158,6 +178,12 @@ inline booking_Moment moment(Time time) {
 inline std::string from(const booking_Text &text) { return {text.data, text.size}; }
 inline Rate from(const booking_Rate &rate) { return {{rate.value}, from(rate.text)}; }
 inline std::string take(booking_Text text) { return from(*owner(text, booking_drop_Text)); }
+
+inline std::string message(booking_BadPeriod problem) {
+  booking_Text text;
+  check(booking_try_BadPeriod_message(nullptr, problem, &text));
+  return take(text);
+}
 
 inline std::optional<Rate> from(const booking_RateOrNone &maybe) {
   if (!maybe.is_some) return std::nullopt;
@@ -201,7 +227,11 @@ inline std::optional<Amount> read_price(std::string_view text) {
 }
 
 inline std::string message(Refusal refusal) {
-  return detail::take(booking_Refusal_message(static_cast<booking_Refusal>(refusal)));
+  return detail::or_stopped([&] {
+    booking_Text text;
+    detail::check(booking_try_Refusal_message(nullptr, static_cast<booking_Refusal>(refusal), &text));
+    return detail::take(text);
+  });
 }
 
 // Any thread may call a Builder, so each bank's connection can have its own.
@@ -209,6 +239,40 @@ class Builder {
  public:
   // Throws std::invalid_argument if the rules or the period make no sense.
   Builder(const Rules &rules, Period first) {
+    detail::or_stopped([&] { make(rules, first); });
+  }
+
+  ~Builder() { if (handle_) booking_drop_Builder(&*handle_); }
+  Builder(const Builder &) = delete;
+  Builder &operator=(const Builder &) = delete;
+
+  // Takes in a quote, or says why not. `now` is the time on the feed's own clock.
+  [[nodiscard]] std::optional<Refusal> push(const Quote &quote, Time now) {
+    const booking_Quote raw{detail::lend_bytes(quote.bank), detail::lend_bytes(quote.pair),
+                            quote.bid.billionths, quote.ask.billionths,
+                            quote.stamp.time_since_epoch().count()};
+    return use([&](booking_Builder *handle) -> std::optional<Refusal> {
+      booking_NothingOrRefusal pushed;
+      detail::check(booking_try_Builder_push(nullptr, handle, &raw, detail::moment(now), &pushed));
+      if (pushed.kind == booking_NothingOrRefusal_ok) return std::nullopt;
+      return Refusal{pushed.failed};
+    });
+  }
+
+  // Reports on the current period, and moves on to `next`. Throws std::invalid_argument, and changes
+  // nothing, if `now` isn't yet max_skew past the end, or `next` is empty or starts too soon.
+  [[nodiscard]] Report close(Time now, Period next) {
+    return use([&](booking_Builder *handle) {
+      const booking_Period raw{detail::moment(next.start), detail::moment(next.end)};
+      booking_ReportOrBadPeriod closed;
+      detail::check(booking_try_Builder_close(nullptr, handle, detail::moment(now), &raw, &closed));
+      if (closed.kind == booking_ReportOrBadPeriod_failed) throw std::invalid_argument(detail::message(closed.failed));
+      return detail::from(*detail::owner(closed.ok, booking_drop_Report));
+    });
+  }
+
+ private:
+  void make(const Rules &rules, Period first) {
     using detail::lend;
     std::vector<booking_Text> banks;
     std::vector<booking_Pair> pairs;
@@ -257,52 +321,25 @@ class Builder {
     }
     if (made.kind == booking_BuilderOrBadPeriodOrBadRules_failed) {
       const bool is_rules = made.failed.kind == booking_BadPeriodOrBadRules_BadRules;
-      throw std::invalid_argument(detail::take(
-          is_rules ? made.failed.BadRules.message : booking_BadPeriod_message(made.failed.BadPeriod)));
+      throw std::invalid_argument(is_rules ? detail::take(made.failed.BadRules.message)
+                                           : detail::message(made.failed.BadPeriod));
     }
     handle_ = made.ok;
   }
 
-  ~Builder() { if (handle_) booking_drop_Builder(&*handle_); }
-  Builder(const Builder &) = delete;
-  Builder &operator=(const Builder &) = delete;
-
-  // Takes in a quote, or says why not. `now` is the time on the feed's own clock.
-  [[nodiscard]] std::optional<Refusal> push(const Quote &quote, Time now) {
-    const booking_Quote raw{detail::lend_bytes(quote.bank), detail::lend_bytes(quote.pair),
-                            quote.bid.billionths, quote.ask.billionths,
-                            quote.stamp.time_since_epoch().count()};
-    booking_NothingOrRefusal pushed;
+  // Makes a call under the lock. Any stop loses the handle, even one after the library has returned,
+  // since it may have closed a period whose report the caller never got.
+  template <class Call> std::invoke_result_t<Call, booking_Builder *> use(Call call) {
     const std::lock_guard lock(mutex_);
-    check(booking_try_Builder_push(nullptr, handle(), &raw, detail::moment(now), &pushed));
-    if (pushed.kind == booking_NothingOrRefusal_ok) return std::nullopt;
-    return Refusal{pushed.failed};
-  }
-
-  // Reports on the current period, and moves on to `next`. Throws std::invalid_argument, and changes
-  // nothing, if `now` isn't yet max_skew past the end, or `next` is empty or starts too soon.
-  [[nodiscard]] Report close(Time now, Period next) {
-    const booking_Period raw{detail::moment(next.start), detail::moment(next.end)};
-    booking_ReportOrBadPeriod closed;
-    const std::lock_guard lock(mutex_);
-    check(booking_try_Builder_close(nullptr, handle(), detail::moment(now), &raw, &closed));
-    if (closed.kind == booking_ReportOrBadPeriod_failed) {
-      throw std::invalid_argument(detail::take(booking_BadPeriod_message(closed.failed)));
+    try {
+      return detail::or_stopped([&] {
+        if (!handle_) throw Stopped("an earlier call stopped");
+        return call(&*handle_);
+      });
+    } catch (const Stopped &) {
+      handle_.reset();
+      throw;
     }
-    return detail::from(*detail::owner(closed.ok, booking_drop_Report));
-  }
-
- private:
-  booking_Builder *handle() {
-    if (!handle_) throw Stopped("an earlier call stopped");
-    return &*handle_;
-  }
-
-  // A handle that a stopped call was editing can't be used again, even to free it.
-  void check(booking_TryStatus status) {
-    if (status == booking_RETURNED) return;
-    handle_.reset();
-    throw Stopped(booking_stopped());
   }
 
   std::mutex mutex_;
