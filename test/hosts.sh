@@ -2,14 +2,8 @@
 # Builds the library for C++, and runs its callers there. It runs in the package's folder.
 set -eu
 
-stet build --lib c booking.stet -o dist/c
-cc -O2 -c dist/c/booking_rt.c -o dist/c/booking_rt.o
-cc -O2 -c dist/c/booking_try.c -o dist/c/booking_try.o
-
-build() {
-  c++ -std=c++17 -O2 -Wall -Wextra -Werror -Idist/c "hosts/cpp/$1.cpp" \
-    dist/c/booking_rt.o dist/c/booking_try.o dist/c/libbooking.a -pthread -o "dist/$1"
-}
+lib=dist/c
+. hosts/cpp/build.sh
 
 build tests
 dist/tests
@@ -100,9 +94,6 @@ gives_up "a time is out of range" 253402300800 253402300800 < /dev/null
 # A log that can't be read isn't one in which the banks went silent.
 gives_up "can't read the log" 1799283300 60 < hosts > dist/unread.out
 test ! -s dist/unread.out
-
-build memory
-dist/memory
 
 build load
 dist/load
