@@ -1,4 +1,5 @@
-// Tests that each call gives its usual answer or `Stopped` when memory runs short.
+// Tests that each call gives its usual answer or `Stopped` when memory runs short, and that a
+// builder gives its memory back.
 #include <sys/wait.h>
 #include <unistd.h>
 
@@ -113,6 +114,29 @@ static void test_one_failed_allocation_loses_no_report() {
   }
 }
 
+// Gives a builder a quote each millisecond from its period's end on. Returns how many it took.
+static long pile_up(Builder &builder, long most) {
+  long taken = 0;
+  try {
+    while (taken < most && !builder.push(dollar("Aoba", end + taken * 1ms), end + taken * 1ms)) taken++;
+  } catch (const Stopped &) {
+  }
+  return taken;
+}
+
+static void test_a_stopped_builder_makes_room_for_the_next() {
+  passes("a builder after one that filled the memory", [] {
+    scarce::limit = 200'000 * 1024;
+    const auto bystander = readme_builder();
+    auto builder = readme_builder();
+    if (pile_up(*builder, LONG_MAX) < 1'000'000) return false;
+
+    builder.reset();
+    builder = readme_builder();
+    return pile_up(*builder, 1'000'000) == 1'000'000 && closes_with_its_rate(*bystander);
+  });
+}
+
 static std::string text_of(const std::string &text) { return text; }
 static std::string text_of(std::optional<Refusal> refusal) { return refusal ? message(*refusal) : "taken"; }
 static std::string text_of(std::optional<Amount> price) { return price ? std::to_string(price->billionths) : "none"; }
@@ -224,6 +248,7 @@ static void test_every_answer_is_usual_or_stopped(bool has_threads) {
 int main() {
   test_calls_with_no_memory_left();
   test_one_failed_allocation_loses_no_report();
+  test_a_stopped_builder_makes_room_for_the_next();
   for (const bool has_threads : {false, true}) test_every_answer_is_usual_or_stopped(has_threads);
   if (failures > 0) return 1;
   std::puts("The memory tests passed.");
