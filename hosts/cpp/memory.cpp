@@ -226,8 +226,15 @@ static std::vector<std::string> session(bool has_threads) {
   return answers;
 }
 
-// So a quote or a report that was lost with no `Stopped` shows as a later answer that's changed.
-static void test_every_answer_is_usual_or_stopped(bool has_threads) {
+static bool are_usual_or_stopped(const std::vector<std::string> &answers, const std::vector<std::string> &usual) {
+  return std::equal(answers.begin(), answers.end(), usual.begin(), [](const auto &given, const auto &right) {
+    return given == right || given == "stopped";
+  });
+}
+
+// A quote or a report that was lost with no `Stopped` shows as a later answer that's changed. And
+// wherever a session stopped, it has to leave no byte in use.
+static void test_every_failed_allocation(bool has_threads) {
   const std::vector<std::string> usual = session(has_threads);
   const long allocations = scarce::count.exchange(0);
   failures += allocations == 0 || std::count(usual.begin(), usual.end(), "stopped") > 0;
@@ -236,10 +243,9 @@ static void test_every_answer_is_usual_or_stopped(bool has_threads) {
       passes("allocations " + std::to_string(n) + " to " + std::to_string(last) + " of a session", [&] {
         scarce::first_to_fail = n;
         scarce::last_to_fail = last;
-        const std::vector<std::string> answers = session(has_threads);
-        return std::equal(answers.begin(), answers.end(), usual.begin(), [](const auto &given, const auto &right) {
-          return given == right || given == "stopped";
-        });
+        const long used_before = scarce::used;
+        const bool is_right = are_usual_or_stopped(session(has_threads), usual);
+        return is_right && scarce::used == used_before;
       });
     }
   }
@@ -249,7 +255,7 @@ int main() {
   test_calls_with_no_memory_left();
   test_one_failed_allocation_loses_no_report();
   test_a_stopped_builder_makes_room_for_the_next();
-  for (const bool has_threads : {false, true}) test_every_answer_is_usual_or_stopped(has_threads);
+  for (const bool has_threads : {false, true}) test_every_failed_allocation(has_threads);
   if (failures > 0) return 1;
   std::puts("The memory tests passed.");
 }
