@@ -12,3 +12,8 @@ lib=dist/memory_c
 
 build memory
 dist/memory
+
+# A heap cuts small blocks from larger ones. This way, each of them can fail too.
+cc -O2 -Dbooking_WITHOUT_SPANS -c $lib/booking_rt.c -o $lib/booking_rt.o
+build memory
+dist/memory

@@ -144,10 +144,14 @@ inline void check(booking_TryStatus status) {
   if (status != booking_RETURNED) throw Stopped(booking_stopped());
 }
 
-// Frees one of the library's values at the end of a scope.
-template <class T> auto owner(T &value, void (*drop)(T *)) {
-  return std::unique_ptr<T, void (*)(T *)>(&value, drop);
-}
+// Records what the library allocates in the calls that are given it. That's the only way to free what
+// a stopped call was holding.
+struct Heap : booking_Heap {
+  Heap() : booking_Heap{} {}
+  ~Heap() { booking_free_heap(this); }
+  Heap(const Heap &) = delete;
+  Heap &operator=(const Heap &) = delete;
+};
 
 // A capacity of 0 tells the library that the memory is only lent to it.
 inline booking_Text lend(const std::string &text) { return {text.data(), text.size(), 0}; }
@@ -177,12 +181,12 @@ inline booking_Moment moment(Time time) {
 
 inline std::string from(const booking_Text &text) { return {text.data, text.size}; }
 inline Rate from(const booking_Rate &rate) { return {{rate.value}, from(rate.text)}; }
-inline std::string take(booking_Text text) { return from(*owner(text, booking_drop_Text)); }
 
 inline std::string message(booking_BadPeriod problem) {
+  Heap heap;
   booking_Text text;
-  check(booking_try_BadPeriod_message(nullptr, problem, &text));
-  return take(text);
+  check(booking_try_BadPeriod_message(&heap, problem, &text));
+  return from(text);
 }
 
 inline std::optional<Rate> from(const booking_RateOrNone &maybe) {
@@ -228,9 +232,10 @@ inline std::optional<Amount> read_price(std::string_view text) {
 
 inline std::string message(Refusal refusal) {
   return detail::or_stopped([&] {
+    detail::Heap heap;
     booking_Text text;
-    detail::check(booking_try_Refusal_message(nullptr, static_cast<booking_Refusal>(refusal), &text));
-    return detail::take(text);
+    detail::check(booking_try_Refusal_message(&heap, static_cast<booking_Refusal>(refusal), &text));
+    return detail::from(text);
   });
 }
 
@@ -242,7 +247,6 @@ class Builder {
     detail::or_stopped([&] { make(rules, first); });
   }
 
-  ~Builder() { if (handle_) booking_drop_Builder(&*handle_); }
   Builder(const Builder &) = delete;
   Builder &operator=(const Builder &) = delete;
 
@@ -253,7 +257,7 @@ class Builder {
                             quote.stamp.time_since_epoch().count()};
     return use([&](booking_Builder *handle) -> std::optional<Refusal> {
       booking_NothingOrRefusal pushed;
-      detail::check(booking_try_Builder_push(nullptr, handle, &raw, detail::moment(now), &pushed));
+      detail::check(booking_try_Builder_push(&heap_, handle, &raw, detail::moment(now), &pushed));
       if (pushed.kind == booking_NothingOrRefusal_ok) return std::nullopt;
       return Refusal{pushed.failed};
     });
@@ -265,9 +269,11 @@ class Builder {
     return use([&](booking_Builder *handle) {
       const booking_Period raw{detail::moment(next.start), detail::moment(next.end)};
       booking_ReportOrBadPeriod closed;
-      detail::check(booking_try_Builder_close(nullptr, handle, detail::moment(now), &raw, &closed));
+      detail::check(booking_try_Builder_close(&heap_, handle, detail::moment(now), &raw, &closed));
       if (closed.kind == booking_ReportOrBadPeriod_failed) throw std::invalid_argument(detail::message(closed.failed));
-      return detail::from(*detail::owner(closed.ok, booking_drop_Report));
+      Report report = detail::from(closed.ok);
+      detail::check(booking_try_drop_Report(&heap_, &closed.ok));
+      return report;
     });
   }
 
@@ -315,13 +321,13 @@ class Builder {
 
     // This call stops if a name isn't UTF-8, or a duration is out of range.
     booking_BuilderOrBadPeriodOrBadRules made;
-    if (booking_try_Builder_new(nullptr, &raw, &period, &made) != booking_RETURNED) {
+    if (booking_try_Builder_new(&heap_, &raw, &period, &made) != booking_RETURNED) {
       if (booking_stopped_status() != booking_PANICKED) throw Stopped(booking_stopped());
       throw std::invalid_argument(booking_stopped());
     }
     if (made.kind == booking_BuilderOrBadPeriodOrBadRules_failed) {
       const bool is_rules = made.failed.kind == booking_BadPeriodOrBadRules_BadRules;
-      throw std::invalid_argument(is_rules ? detail::take(made.failed.BadRules.message)
+      throw std::invalid_argument(is_rules ? detail::from(made.failed.BadRules.message)
                                            : detail::message(made.failed.BadPeriod));
     }
     handle_ = made.ok;
@@ -343,6 +349,7 @@ class Builder {
   }
 
   std::mutex mutex_;
+  detail::Heap heap_;  // It owns all of the handle's memory.
   std::optional<booking_Builder> handle_;
 };
 
