@@ -10,8 +10,9 @@ using namespace std::chrono_literals;
 static const Time start{1'798'729'200s};
 
 // A quote comes on each beat, from each bank in turn, and then on the next pair. The first pair is
-// USD/JPY, and each of the others has a currency that's booked through it.
-struct Feed { int banks, pairs; Duration beat, length; };
+// USD/JPY, and each of the others has a currency that's booked through it. The last
+// `idle_pairs` are never quoted.
+struct Feed { int banks, pairs; Duration beat, length; int idle_pairs = 0; };
 
 struct Run { Report report; double cpu_seconds; };
 
@@ -28,7 +29,7 @@ static Run run(const Feed &feed, Duration max_skew) {
   const Time end = start + feed.length;
   Builder builder(rules, {start, end});
   for (long n = 0; n < feed.length / feed.beat; n++) {
-    const long bank = n % feed.banks, pair = n / feed.banks % feed.pairs;
+    const long bank = n % feed.banks, pair = n / feed.banks % (feed.pairs - feed.idle_pairs);
     const Amount price{150'000'000'000 + bank * 10'000'000};
     const Time now = start + n * feed.beat;
     if (auto refusal = builder.push({rules.banks[bank], rules.pairs[pair].name, price, price, now}, now)) {
@@ -43,8 +44,8 @@ static Run run(const Feed &feed, Duration max_skew) {
 static std::string text_of(const Report &report) {
   std::string text;
   for (const Booking &item : report.bookings) {
-    const Evidence &evidence = item.outcome == Outcome::direct ? item.direct.value() : item.cross.value();
-    text += " " + item.rate.value().text + " " + std::to_string(evidence.covered.count());
+    const Evidence &evidence = item.direct ? *item.direct : item.cross.value();
+    text += " " + (item.rate ? item.rate->text : "none") + " " + std::to_string(evidence.covered.count());
     for (const Exclusion &out : evidence.exclusions) {
       text += " " + out.bank + out.pair + std::to_string(out.stale.count()) + " " + std::to_string(out.stray.count());
     }
@@ -57,8 +58,9 @@ static int failures = 0;
 static Report replay_both_ways(const Feed &feed) {
   const Run tight = run(feed, 2s), loose = run(feed, 10min);
   const bool is_same = text_of(tight.report) == text_of(loose.report);
-  std::printf("%d banks and %d pairs: %s report in %.2f s with a max_skew of 2 s, and %.2f s with 10 minutes.\n",
-              feed.banks, feed.pairs, is_same ? "the same" : "a different", tight.cpu_seconds, loose.cpu_seconds);
+  std::printf("%d banks, %d pairs, %d idle, a quote each %Lg s: %s report in %.2f s, against %.2f s with a long skew.\n",
+              feed.banks, feed.pairs, feed.idle_pairs, feed.beat / 1.0s, is_same ? "the same" : "a different",
+              tight.cpu_seconds, loose.cpu_seconds);
   failures += !is_same || tight.cpu_seconds > 3 * loose.cpu_seconds;
   return tight.report;
 }
@@ -74,7 +76,17 @@ static void test_a_month_of_forty_pairs() {
   failures += !is_right;
 }
 
+// The banks or the pairs may be many, the quotes slow or quick, and all of them on one pair.
+static void test_feeds_of_every_shape() {
+  for (const auto &[banks, pairs] : {std::pair{1, 100}, {3, 30}, {10, 100}, {40, 4}}) {
+    for (const Duration beat : {100ms, 3'000ms}) {
+      for (const int idle_pairs : {0, pairs - 1}) replay_both_ways({banks, pairs, beat, 200'000 * beat, idle_pairs});
+    }
+  }
+}
+
 int main() {
   test_a_month_of_forty_pairs();
+  test_feeds_of_every_shape();
   return failures > 0;
 }
