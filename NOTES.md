@@ -22,6 +22,7 @@
 16. There's no buying or selling rate without a rate.
 17. No rate is booked when both routes have enough coverage and one is more than twice the other.
 18. Running out of memory inside a call never ends the feed program, or loses a report without a `Stopped`.
+19. Memory doesn't grow with a period's length, so long as periods are closed on time.
 
 ## Other rules
 - The caller sets the limits, and there are no defaults. Age, distance, spread and the number of banks are set for each pair.
@@ -35,7 +36,7 @@
 - A quote from before a period counts in it while it's fresh. A rate is never carried over.
 - A quote counts from its stamp, and not from when it arrived. Of two from one bank with the same pair and stamp, the last to arrive counts.
 - Repeating a price renews it, so a repeat can keep a bank fresh for longer. It adds nothing else.
-- If the feed's clock goes back, a quote for time that has already been added up is refused as too late. Any quote that's taken, even a repeat, can cause time to be added up. One that's refused, even as too wide, can't. So if the clock goes back, a `max_spread` can change which late quotes are taken.
+- If the feed's clock goes back, a quote for time that has already been added up is refused as too late. Any quote that's taken, even a repeat, can cause time to be added up. Once one has, no other does until as many have been taken as there are banks times pairs, though a `close` still does. A quote that's refused, even as too wide, has no part in that. So if the clock goes back, a `max_spread` can change which late quotes are taken.
 - A refused quote leaves the bank's earlier quote standing until it's stale.
 - A quote's spread is its ask less its bid, as a share of its mid. It's compared exactly, and one that's exactly `max_spread` is taken. A pair with no `max_spread` takes any spread.
 - A quote with several faults is refused for the first of these: `unknown_bank`, `unknown_pair`, `bad_price`, `bid_above_ask`, `too_wide`, and then `too_late` or `too_early`.

@@ -70,9 +70,16 @@ pub type Builder {
   period: Period,
   // All time before this is settled.
   settled: Instant = -(1 << 59),
+  // How many more quotes have to be taken before one of them may settle time. Settling visits each
+  // bank on each pair, quoted or not, so it waits for that many quotes to share its cost.
+  quotes_to_wait: i128 = 0,
   // Every quote that was taken. Only proofs have this, so it takes no memory.
   taken: ProofOnly<List<Entry>> = proof_only([]),
-} where min_coverage > 0 and period.start < period.end and settled <= period.end.micros()
+}
+  where min_coverage > 0
+    and period.start < period.end
+    and settled <= period.end.micros()
+    and quotes_to_wait >= 0
   claim all_differ(@rules.banks) and all_differ(@rules.pairs.map(pair => pair.name))
   claim @rules.via == @rules.home or step(@rules, @rules.via, @rules.home) is not none
   claim every pair in @rules.pairs {
@@ -120,7 +127,10 @@ export fn Builder.new(rules: Rules, period: Period) -> Builder fails BadRules | 
   claim never panics
   claim terminates
   claim if succeeds { result.rules == rules and result.period == period }
-  claim if succeeds { result.taken.size == 0 and result.settled == -(1 << 59) }
+  claim if succeeds {
+    result.taken.size == 0 and result.settled == -(1 << 59) and result.quotes_to_wait == 0
+  }
+
   claim if succeeds and rules.calendar is some(calendar) { calendar.is_sound() }
   claim if succeeds {
     every currency in rules.currencies { rules.has_sound_hours(currency) }
@@ -173,15 +183,14 @@ export fn Builder.push(edit self, quote: Quote, now: Moment) fails Refusal {
   // Time isn't settled while a timely quote could still arrive for it.
   claim @settled <= max(old @settled, now.micros() - @max_skew)
 
-  // How far it's settled has nothing to do with the calendar.
+  // When and how far it's settled has nothing to do with the calendar.
   spec due = old min(now.micros() - @max_skew, @period.end.micros())
   claim if succeeds {
-    @settled
-      == if due - old @settled >= max(settling_step.micros(), @max_skew) {
-        due
-      } else {
-        old @settled
-      }
+    if old @quotes_to_wait <= 1 and due - old @settled >= max(settling_step.micros(), @max_skew) {
+      @settled == due and @quotes_to_wait == @rules.banks.size * @rules.pairs.size
+    } else {
+      @settled == old @settled and @quotes_to_wait == max(old @quotes_to_wait - 1, 0)
+    }
   }
 
   bank = @rules.banks.find_where(name => name.bytes == quote.bank) else fail Refusal.unknown_bank
@@ -210,9 +219,14 @@ export fn Builder.push(edit self, quote: Quote, now: Moment) fails Refusal {
     max(@settled, @period.start.micros()),
   )
 
+  if @quotes_to_wait > 0 { @quotes_to_wait -= 1 }
+
   // A step is also at least `max_skew` long, which usually leaves room for a clock that goes back.
   until = min(earliest, @period.end.micros())
-  if until - @settled >= max(settling_step.micros(), @max_skew) { @settle(until) }
+  if @quotes_to_wait == 0 and until - @settled >= max(settling_step.micros(), @max_skew) {
+    @settle(until)
+    @quotes_to_wait = i128(@rules.banks.size) * @rules.pairs.size
+  }
 }
 
 // Reports on the current period, and moves on to `next`, which may start later than this one ends.
@@ -230,7 +244,7 @@ export fn Builder.close(edit self, now: Moment, next: Period) -> Report fails Ba
   claim if fails { identical(self, old self) }
   claim if succeeds { result.period == closed and @period == next }
   claim if succeeds { is_report(result, old @ledger(), closed) }
-  claim @taken == old @taken
+  claim @taken == old @taken and @quotes_to_wait == old @quotes_to_wait
 
   // No quote can be taken for a period once it's closed.
   claim if succeeds { @settled == closed.end.micros() }

@@ -198,6 +198,14 @@ test "a clock that goes back can't reopen settled time" {
   expect builder.quote("Botan", "USD/JPY", 150, 28) succeeds
 }
 
+test "a clock that goes back to time that's still unsettled has its quotes counted" {
+  var builder = first_minute()
+  builder.quote("Aoba", "USD/JPY", 150, 0)
+  builder.quote("Aoba", "USD/JPY", 150, 30)
+  builder.quote("Botan", "USD/JPY", 150, 10)
+  expect builder.finish().bookings[0].direct?.covered == 50s
+}
+
 test "a period can't be empty, overlap the last, or close while quotes may still arrive" {
   expect Builder.new(tokyo_rules(), seconds(5, 5)) fails BadPeriod.empty
   var builder = first_minute()
@@ -207,11 +215,21 @@ test "a period can't be empty, overlap the last, or close while quotes may still
   expect builder.close(at(62), seconds(60, 120)).period == seconds(0, 60)
 }
 
+fn lone_bank_rules() -> Rules {
+  var rules = Rules { ..tokyo_rules(), banks: ["Aoba"] }
+  rules.pairs.truncate(1)
+  rules.pairs[0].min_banks = 1
+  rules.currencies.truncate(1)
+  rules
+}
+
 test "old quotes are forgotten, before a period and during it" {
-  var builder = Builder.new(tokyo_rules(), seconds(500, 1000))
+  rules = each(tokyo_rules(), lone_bank_rules())
+  var builder = Builder.new(rules, seconds(500, 1000))
   for second in 0..1000 {
     builder.quote("Aoba", "USD/JPY", 150, second)
-    expect builder.markets[0].banks[0].tape.blocks.sum(block => block.ticks.size) <= 5
+    expect builder.markets[0].banks[0].tape.blocks.sum(block => block.ticks.size)
+      <= 4 + rules.banks.size * rules.pairs.size
   }
 }
 

@@ -333,6 +333,7 @@ spec fn are_in_step(a: Builder, b: Builder) -> Bool {
     and a.max_skew == b.max_skew
     and a.period == b.period
     and a.settled == b.settled
+    and a.quotes_to_wait == b.quotes_to_wait
     and a.taken == b.taken
 }
 
