@@ -1,0 +1,28 @@
+// Pairs that no route uses, by mistake or on purpose.
+
+import ./house { finish, house_rules, offer, pair, rate, start }
+import /books/rules { BadRules, Rules }
+
+fn euro_rules(third: Str) -> Rules {
+  house_rules([pair("USD/JPY"), pair("EUR/USD"), pair(third)], "EUR")
+}
+
+fn complaint_about(name: Str) -> Text {
+  "a pair's name can't have a space or a control character, as \"{name}\" does"
+}
+
+test "a pair with a stray space is refused, by its name in quotes" {
+  name = each("EUR/JPY ", " EUR/JPY", "EUR /JPY", "EUR/JPY\t", "EUR/JPY\r")
+  expect start(euro_rules(name)) fails BadRules { message: complaint_about(name) }
+}
+
+test "any other pair that no route uses is accepted, and its quotes count for nothing" {
+  var builder = start(euro_rules("GBP/CHF"))
+  expect offer(edit builder, 150, 150) is none
+  expect offer(edit builder, 1.08, 1.08, pair: "EUR/USD") is none
+
+  var without = copy builder
+  expect offer(edit builder, 1.12, 1.12, pair: "GBP/CHF") is none
+  euro = finish(edit builder)
+  expect euro.outcome == :cross(rate("162.00")) and euro == finish(edit without)
+}
