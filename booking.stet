@@ -16,7 +16,7 @@ import ./books/ledger {
 }
 import ./books/path { cross_path, direct_path, step }
 import ./books/report { Booking, Outcome, Period, Report }
-import ./books/rules { BadRules, Currency, Rules, all_differ }
+import ./books/rules { BadRules, Currency, Rules, all_differ, is_visible }
 import ./books/statement {
   exact_rate, has_no_figures, is_booking, is_enough, is_report, margin_is_ignored, same_booking,
   same_report,
@@ -81,6 +81,7 @@ pub type Builder {
     and settled <= period.end.micros()
     and quotes_to_wait >= 0
   claim all_differ(@rules.banks) and all_differ(@rules.pairs.map(pair => pair.name))
+  claim every pair in @rules.pairs { is_visible(pair.name) }
   claim @rules.via == @rules.home or step(@rules, @rules.via, @rules.home) is not none
   claim every pair in @rules.pairs {
     if pair.max_spread is some(limit) { 0 <= limit <= 100 }

@@ -117,6 +117,11 @@ fn reject_name(pair: Pair) -> never fails BadRules {
   reject("the pair {pair.name} needs a name like USD/JPY")
 }
 
+// The name has no ASCII space or control character.
+pub spec fn is_visible(name: Str) -> Bool {
+  every byte in name.bytes { '!' <= byte <= '~' or byte >= 128 }
+}
+
 pub spec fn all_differ(names: [Text]) -> Bool {
   every j in 0..names.size {
     every i in 0..j { names[i] != names[j] }

@@ -16,6 +16,17 @@ test "a pair with a stray space is refused, by its name in quotes" {
   expect start(euro_rules(name)) fails BadRules { message: complaint_about(name) }
 }
 
+test "so is one with any ASCII space or control character anywhere, and with no other character" {
+  (code, at) = (each(1..256), each(0..=7))
+  if code == '/' { return }
+  name = "{"EUR/JPY"[..at]}{Char(u8(code))}{"EUR/JPY"[at..]}"
+  if code <= 32 or code == 127 {
+    expect start(euro_rules(name)) fails BadRules { message: complaint_about(name) }
+  } else {
+    expect start(euro_rules(name)) succeeds
+  }
+}
+
 test "any other pair that no route uses is accepted, and its quotes count for nothing" {
   var builder = start(euro_rules("GBP/CHF"))
   expect offer(edit builder, 150, 150) is none
