@@ -49,6 +49,7 @@
 - Any `Stopped` from `push` or `close` loses that builder, even if the call would only have been refused.
 - feed.cpp skips, with a warning, a line that's unreadable, refused or has no newline. Such a line doesn't move its time on. It takes the log's end to mean that the banks went silent, and reports on the period that the log ends in.
 - Rules are refused if they list the home currency among those to book, or a currency that no pairs lead home from.
+- The message for a space or control character in a pair's name shows the name in double quotes, as it is, except that a zero byte is written `\0`. A space that isn't ASCII, such as a full-width one, is accepted, and so is any space in a bank's name.
 - Rules are refused if a `max_spread` isn't from 0 to 100, and the message names the pair.
 - Rules are refused if `via` isn't `home` and no pair joins the two, and the message names `via` and its value. A `via` that's `home` means no crosses.
 - A session includes its opening and not its closing, and both are exact to the microsecond. Sessions may meet, so one that runs past midnight is given as two. A holiday closes only the part that's on its own date.

@@ -143,6 +143,7 @@ export fn Builder.new(rules: Rules, period: Period) -> Builder fails BadRules | 
     }
   }
 
+  rules.check_characters()
   rules.check_names()
   rules.check_via()
 

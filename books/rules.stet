@@ -89,6 +89,19 @@ pub data BadRules { message: Text }
 
 pub fn reject(take message: Text) -> never fails BadRules { fail BadRules { message } }
 
+// With a stray space in its name, a pair would take quotes that no route uses.
+pub fn Rules.check_characters(self) fails BadRules {
+  claim succeeds == every pair in @pairs { is_visible(pair.name) }
+
+  for pair in @pairs {
+    if pair.name.bytes.any(byte => byte <= ' ' or byte == 127) {
+      // A zero byte would end the message in C++.
+      shown = pair.name.replace("\0", `\0`)
+      reject("a pair's name can't have a space or a control character, as \"{shown}\" does")
+    }
+  }
+}
+
 // A bank that was listed twice would count twice, and a pair would have two prices.
 pub fn Rules.check_names(self) fails BadRules {
   claim if succeeds {

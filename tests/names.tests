@@ -27,6 +27,11 @@ test "so is one with any ASCII space or control character anywhere, and with no 
   }
 }
 
+test "a zero byte is written out, and a name that has other faults too is still in quotes" {
+  expect start(euro_rules("EUR/JPY\0")) fails BadRules { message: complaint_about(`EUR/JPY\0`) }
+  expect start(euro_rules("EUR JPY")) fails BadRules { message: complaint_about("EUR JPY") }
+}
+
 test "any other pair that no route uses is accepted, and its quotes count for nothing" {
   var builder = start(euro_rules("GBP/CHF"))
   expect offer(edit builder, 150, 150) is none

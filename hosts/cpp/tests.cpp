@@ -344,6 +344,10 @@ static void test_a_callers_mistake_throws() {
   EXPECT(complaint([&] { Builder(rules, first_minute); }) == "via is \"\", but no pair joins that to JPY");
   rules.via = "JPY";
   EXPECT(complaint([&] { Builder(rules, first_minute); }) == "");
+  rules.pairs.push_back({std::string("GBP/CHF \0", 9), 60s, Percent{1'00}, 2});
+  EXPECT(complaint([&] { Builder(rules, first_minute); }) ==
+         "a pair's name can't have a space or a control character, as \"GBP/CHF \\0\" does");
+  rules.pairs.pop_back();
   rules.banks.push_back("Aoba");
   EXPECT(complaint([&] { Builder(rules, first_minute); }) == "the bank Aoba is listed twice");
   rules.banks.back() = "\x90\xe7\x92\xb9";  // Shift JIS
