@@ -1,15 +1,15 @@
 # Notes
 
 ## Open questions about the spec
-- Is a margin taken on the exact rate, or on the rounded one that the report shows? The ticket's cases fit both, and a spreadsheet that works from the report uses the rounded one. That would round twice, against SPEC.md and rule 5, so it's the exact one. The two can differ in the last place: a rate of exactly 150.495 is booked at 150.50, and with a margin of 1% and `half_up`, buying is 148.99 and selling is 152.00, where the spreadsheet has 149.00 and 152.01.
+None. The owner accepts the gaps that remain in the two reviews of 7 January 2027, in REVIEWS.md.
 
 ## Rules that must always hold
 1. A bank gains no extra weight by quoting more often.
 2. A stale or stray quote is left out of the price, and the report says whose it was.
 3. A minority of the banks that are fresh can't drag the price more than `max_deviation` from the others.
 4. Each price counts for exactly as long as it stood in the currency's open time, which without a calendar is the whole period.
-5. A rate is exact until it's rounded, and it's rounded once. That goes for buying and selling rates too.
-6. A period with too little fresh coverage of its open time has no rate, and the dollar is used only when direct quotes are too thin.
+5. A rate is exact until it's rounded, and it's rounded once. That goes for buying and selling rates too, so a margin is taken on the exact rate, and never on the rounded one.
+6. A period with too little fresh coverage of its open time has no rate, and a rate goes through the dollar only when direct quotes are too thin.
 7. A bad quote is refused and changes nothing, and it can't bring the feed program down.
 8. A quote that's wider than its pair's `max_spread` never counts toward any rate or coverage.
 9. `max_spread` refuses nothing else: a quote that isn't wider is taken just as it would be with no limit, after the same quotes were taken.
@@ -58,6 +58,7 @@
 - Rules are refused for a `utc_offset` that isn't from -12 to +14 hours, a calendar with no sessions, and sessions that overlap. So they are for a session with no such weekday, with a time that isn't from 0:00 to 24:00, or that doesn't close after it opens. The message names the setting.
 - Rules are refused for a holiday that isn't a real date from 1970 to 9999, and for a currency with holidays when there's no calendar. The message names the date, and the currency if the holiday is its own.
 - A currency with a `margin` has a buying rate, which is its exact rate less that percentage of it, and a selling rate, which is that much more. They have the rate's `per`, places and way of rounding. A cross uses the booked currency's own margin, and never that of `via`.
+- So the figures can differ in the last place from a spreadsheet's that starts from the report. A rate of exactly 150.495 is booked at 150.50, and with a margin of 1% and `half_up`, buying is 148.99 and selling is 152.00, where the spreadsheet has 149.00 and 152.01.
 - A buying or selling rate that rounds to zero or to more than a billion is left out, and the rest of the booking stays. An `out_of_range` booking has neither, even if one of them would fit.
 - Rules are refused unless each `margin` is at least 0 and below 100, and the message names the setting and the currency.
 - A new feature may add a case to the C++ `Outcome`, or a field at the end of a struct. It's accepted that a caller that lists every outcome then gets a warning, and that one that unpacks every field no longer builds.
