@@ -175,6 +175,7 @@ pub proof fn moving_keeps_order(exact: (Int, Int), change: Int, rounding: Roundi
     if change < 0 { moved <= digits } else { moved >= digits }
   }
 
+  // The rate itself is a move of nothing, so all three can share a bottom.
   scale_is_ignored(exact.0, exact.1, 10_000, rounding)
   rounding_keeps_order(exact.0 * (10_000 + change), exact.0 * 10_000, exact.1 * 10_000, rounding)
 
