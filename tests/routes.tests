@@ -1,7 +1,7 @@
-// A currency whose two routes are far apart.
+// Which route gives a currency's rate, and when neither does.
 
 import ./house { finish, house_rules, offer, pair, rate, start }
-import /books/report { Booking, Outcome }
+import /books/report { Booking, Outcome, Period }
 import /books/rules { Currency, Rules }
 import /pricing/units { Amount }
 
@@ -9,7 +9,7 @@ const won = Currency { code: "KRW", per: 100, places: 2, margin: 1 }
 
 // Each quote is a pair, its price and its stamp.
 fn book(currency: Currency, quotes: [(Str, Amount, Duration)]) -> Booking {
-  rules = house_rules(quotes.map(((name, _, _)) => pair(name, none)))
+  rules = house_rules(Set.of(quotes.map(quote => Text(quote.0))).map(name => pair(name, none)))
   var builder = start(Rules { ..rules, currencies: [currency] })
   for (name, price, stamp) in quotes.sorted_by(quote => quote.2) {
     expect offer(edit builder, price, price, stamp, pair: name) is none
@@ -66,4 +66,61 @@ test "the routes are compared only if both have enough coverage" {
   expect thin.cross?.coverage == 79.99 and thin.outcome == :direct(rate("0.11"))
 
   expect book(won, won_quotes(912, direct_from: 13s)).outcome == :cross(rate("10.96"))
+}
+
+test "each route is averaged over its own covered time before they're compared" {
+  (early, outcome) = each(
+    (Amount(6.48), Outcome.direct(rate("162.00"))),
+    (Amount(6.480000001), Outcome.routes_disagree),
+  )
+
+  euro = book(Currency { code: "EUR", per: 1, places: 2 }, [
+    ("USD/JPY", 150, 0s),
+    ("EUR/USD", early, 0s),
+    ("EUR/USD", 1.08, 12s),
+    ("EUR/JPY", 162, 12s),
+  ])
+
+  expect euro.outcome == outcome and euro.direct?.coverage == 80
+}
+
+test "a wrong dollar stops only a currency that has both routes, and only while it's wrong" {
+  var rules =
+    house_rules(["USD/JPY", "EUR/USD", "EUR/JPY", "USD/THB"].map(name => pair(name, none)))
+  rules.currencies.push(Currency { code: "EUR", per: 1, places: 2, margin: 1 })
+  rules.currencies.push(Currency { code: "THB", per: 1, places: 2 })
+  var builder = start(rules)
+  expect offer(edit builder, 15_000, 15_000) is none
+  expect offer(edit builder, 1.08, 1.08, pair: "EUR/USD") is none
+  expect offer(edit builder, 163, 163, pair: "EUR/JPY") is none
+  expect offer(edit builder, 36, 36, pair: "USD/THB") is none
+  expect offer(edit builder, 150, 150, 60s) is none
+
+  next = Period { start: Moment.epoch() + 60s, end: Moment.epoch() + 120s }
+  expect builder.close(next.start + 2s, next).bookings.map(booking => booking.outcome)
+    == [:direct(rate("15000.00")), :routes_disagree, :cross(rate("416.67"))]
+
+  second = builder.close(next.end + 2s, Period { start: next.end, end: next.end + 60s }).bookings
+  expect second.map(booking => booking.outcome)
+    == [:direct(rate("150.00")), :direct(rate("163.00")), :cross(rate("4.17"))]
+  expect second[1].buying == rate("161.37") and second[1].selling == rate("164.63")
+}
+
+fn dong_direct_from(stamp: Duration) -> Booking {
+  dong = Currency { code: "VND", per: 1, places: 2 }
+  book(dong, [("USD/JPY", 150, 0s), ("USD/VND", 25_000, 0s), ("VND/JPY", 0.004, stamp)])
+}
+
+test "the cross isn't tried when the direct rate is out of range" {
+  dong = dong_direct_from(0s)
+  expect dong.outcome == :out_of_range
+  expect dong.direct?.coverage == 100 and dong.cross?.coverage == 100
+  expect dong_direct_from(13s).outcome == :cross(rate("0.01"))
+}
+
+test "a pair is averaged the way round that it's listed" {
+  expect book(won, [("USD/JPY", 150, 0s), ("JPY/KRW", 8, 0s), ("JPY/KRW", 10, 30s)]).outcome
+    == :direct(rate("11.11"))
+  expect book(won, [("USD/JPY", 150, 0s), ("KRW/JPY", 0.125, 0s), ("KRW/JPY", 0.1, 30s)]).outcome
+    == :direct(rate("11.25"))
 }
