@@ -37,6 +37,23 @@ diff - dist/unit.lines <<END
   cross EUR/USD USD/JPY: 100.00% covered
 END
 
+# The dollar rounds to zero.
+printf '500 500 %s USD/JPY 0.001 0.001\n' Aoba Botan | dist/feed 0 30 | sed -n 2,4p > dist/tiny.lines
+diff - dist/tiny.lines <<END
+1 USD has no rate: it doesn't fit its unit and places
+  direct USD/JPY: 98.33% covered
+    without Aoba on USD/JPY: stale 0.5s, stray 0s
+END
+
+# With no arguments, or a period of 0, it only says how it's used.
+for arguments in "" "0 0"; do
+  status=0
+  dist/feed $arguments < /dev/null > dist/usage.out 2> dist/usage.err || status=$?
+  test $status = 2
+  test ! -s dist/usage.out
+  echo "usage: feed START_SECONDS PERIOD_SECONDS < LOG" | diff - dist/usage.err
+done
+
 # A line that can't be read is skipped, and each period up to the last quote gets a report.
 printf 'nonsense\n130000 130000 Aoba USD/JPY 150 150\n' | dist/feed 0 60 > dist/quiet.out 2> dist/quiet.err
 echo "line 1: that isn't a quote" | diff - dist/quiet.err

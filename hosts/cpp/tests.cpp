@@ -163,6 +163,7 @@ static void test_each_pairs_max_spread_arrives() {
 
 // A caller may have logged a refusal by its number.
 static_assert(static_cast<int>(Refusal::too_late) == 4 && static_cast<int>(Refusal::too_early) == 5);
+static_assert(static_cast<int>(Refusal::too_wide) == 6);
 
 static void test_max_skew_and_the_clock_arrive() {
   Rules rules = sample_rules();
@@ -240,7 +241,7 @@ static void test_everyones_holidays_arrive() {
 
 // A caller may have logged an outcome by its number.
 static_assert(static_cast<int>(Outcome::too_thin) == 0 && static_cast<int>(Outcome::cross) == 3);
-static_assert(static_cast<int>(Outcome::closed) == 4);
+static_assert(static_cast<int>(Outcome::closed) == 4 && static_cast<int>(Outcome::routes_disagree) == 5);
 
 static void test_routes_that_disagree_arrive_with_no_figures() {
   Rules rules = sample_rules();
@@ -337,6 +338,16 @@ static void test_garbage_from_a_bank_is_refused() {
   EXPECT(!read_price("NaN") && !read_price("\xff") && !read_price({}));
 }
 
+static void test_a_refusals_message_arrives() {
+  Builder builder(sample_rules(), first_minute);
+  const auto reason = [&](const char *bank, const char *pair, Time now) {
+    return message(builder.push(quote(bank, pair, "150", start), now).value());
+  };
+  EXPECT(reason("Daiko", "USD/JPY", start) == "the bank isn't in the rules");
+  EXPECT(reason("Aoba", "JPY/USD", start) == "the pair isn't in the rules");
+  EXPECT(reason("Aoba", "USD/JPY", start + 3s) == "the stamp is too far behind the feed's clock");
+}
+
 static void test_a_callers_mistake_throws() {
   Rules rules = sample_rules();
   EXPECT(complaint([&] { Builder(rules, {start, start}); }) == "a period has to end after it starts");
@@ -358,6 +369,8 @@ static void test_a_callers_mistake_throws() {
   const auto close_at = [&](Time now) { (void)builder.close(now, second_minute); };
   EXPECT(complaint([&] { close_at(start + 61s); }) == "quotes for this period may still arrive");
   EXPECT(complaint([&] { close_at(Time::max()); }) == "a time is out of range");
+  EXPECT(complaint([&] { (void)builder.close(start + 62s, {start + 59s, start + 120s}); }) ==
+         "the next period starts before this one ends");
   EXPECT(complaint([&] { close_at(start + 62s); }) == "");
 }
 
@@ -408,6 +421,7 @@ int main() {
   test_each_currencys_margin_and_figures_arrive();
   test_a_bad_margin_throws();
   test_garbage_from_a_bank_is_refused();
+  test_a_refusals_message_arrives();
   test_a_callers_mistake_throws();
   test_banks_push_from_their_own_threads();
   std::puts("The C++ tests passed.");
