@@ -6,7 +6,7 @@ import ./report { Evidence, Exclusion }
 import ./rules { Rules }
 import /pricing/average { Average, shared_time, shared_total, weigh }
 import /pricing/market { LeftOut, Survey }
-import /pricing/rate { Factor }
+import /pricing/rate { Factor, Format, exact_of }
 import /pricing/timeline { fills }
 import /pricing/units { Instant, Length, Percent, whole }
 
@@ -75,12 +75,20 @@ spec fn is_sum(left_out: [LeftOut], before: [LeftOut], added: [LeftOut]) -> Bool
   }
 }
 
+// A direct route has one pair, and a cross has two, which meet at the rules' `via`.
+pub type RouteKind = direct | cross
+
 pub type Route { pub readonly legs: List<Leg> }
   claim 1 <= @legs.size <= 2
   // Both legs of a cross have the same coverage.
   claim @legs.all(leg => leg.factor.average.time == @legs[0].factor.average.time)
 
 pub spec fn Route.path(self) -> [Step] { @legs.map(leg => leg.step()) }
+
+// The rate by the route so far, as a top and a bottom, in its last decimal place.
+pub spec fn Route.exact_rate(self, format: Format) -> (Int, Int) {
+  exact_of(@legs.map(leg => leg.factor), format)
+}
 
 // There's a route just if there's a path, and the route takes it.
 pub spec fn takes(route: Route?, path: [Step]?) -> Bool {

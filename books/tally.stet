@@ -3,12 +3,12 @@
 import ./hours { Hours, are_hours_of, hours_are_right }
 import ./path { cross_path, direct_path }
 import ./report { Booking, Evidence, Outcome, Rate }
-import ./route { Route, takes }
+import ./route { Route, RouteKind, takes }
 import ./rules { BadRules, Currency, Rules }
 import ./statement { has_figures, has_no_figures, is_figure, is_outcome }
 import /pricing/market { Survey }
 import /pricing/rate {
-  Format, are_far_apart, digits_of, exact_of, is_far_from, moved_digits, moved_rate_of,
+  Factor, Format, are_far_apart, digits_of, exact_of, is_far_from, moved_digits, moved_rate_of,
   moving_keeps_order, rate_of, rate_text,
 }
 import /pricing/timeline { fills }
@@ -202,7 +202,7 @@ pub spec fn Tally.is_shown_by(self, booking: Booking, rules: Rules, min_coverage
       )
         and has_figures(
           booking,
-          exact_of(route.legs.map(leg => leg.factor), @format),
+          route.exact_rate(@format),
           @margin,
           @format.places,
           @format.rounding,
@@ -216,7 +216,7 @@ pub spec fn Tally.is_shown_by(self, booking: Booking, rules: Rules, min_coverage
       )
         and has_figures(
           booking,
-          exact_of(route.legs.map(leg => leg.factor), @format),
+          route.exact_rate(@format),
           @margin,
           @format.places,
           @format.rounding,
@@ -231,10 +231,7 @@ spec fn Tally.routes_disagree(self, booking: Booking, min_coverage: Share) -> Bo
     and @cross is some(cross)
     and covers(booking.direct, min_coverage, @open)
     and covers(booking.cross, min_coverage, @open)
-    and is_far_from(
-      exact_of(direct.legs.map(leg => leg.factor), @format),
-      exact_of(cross.legs.map(leg => leg.factor), @format),
-    )
+    and is_far_from(direct.exact_rate(@format), cross.exact_rate(@format))
 }
 
 spec fn shows(evidence: Evidence?, route: Route?, rules: Rules, open: Length) -> Bool {
@@ -260,54 +257,17 @@ pub fn Tally.booking(self, rules: Rules, min_coverage: Share) -> Booking {
   claim @is_shown_by(result, rules, min_coverage)
   claim follows_coverage(result, min_coverage)
   claim brackets_rate(result)
-  claim if result.outcome is :direct(rate) {
-    @direct is some(route) and rate_of(route.factors(), @format) == rate.value
-  }
-
-  claim if result.outcome is :cross(rate) {
-    @cross is some(route) and rate_of(route.factors(), @format) == rate.value
-  }
-
-  claim if result.outcome is :out_of_range {
-    used = if covers(result.direct, min_coverage, @open) { @direct } else { @cross }
-    used is some(route) and rate_of(route.factors(), @format) is none
-  }
 
   // Nothing is ever booked at zero.
   claim if result.outcome is :direct(rate) | :cross(rate) { rate.value > 0 }
 
-  if @open == 0 {
-    return Booking {
-      currency: @code,
-      per: @format.per,
-      outcome: :closed,
-      direct: none,
-      cross: none,
-      open: 0s,
-      buying: none,
-      selling: none,
-    }
-  }
+  direct = @evidence_of(@direct, rules)
+  cross = @evidence_of(@cross, rules)
+  Choice { outcome, buying, selling } = @choose(
+    factors_if_covered(@direct, direct, min_coverage),
+    factors_if_covered(@cross, cross, min_coverage),
+  )
 
-  direct = @direct.map(route => route.evidence(rules, @open))
-  cross = @cross.map(route => route.evidence(rules, @open))
-  outcome = if @direct is some(route) and is_enough(direct, min_coverage) {
-    if @cross is some(other)
-        and is_enough(cross, min_coverage)
-        and are_far_apart(route.factors(), other.factors(), @format) {
-      Outcome.routes_disagree
-    } else if @rate_by(route) is some(rate) {
-      Outcome.direct(rate)
-    } else {
-      :out_of_range
-    }
-  } else if @cross is some(route) and is_enough(cross, min_coverage) {
-    if @rate_by(route) is some(rate) { Outcome.cross(rate) } else { :out_of_range }
-  } else {
-    :too_thin
-  }
-
-  (buying, selling) = @buying_and_selling(outcome)
   Booking {
     currency: @code,
     per: @format.per,
@@ -320,34 +280,53 @@ pub fn Tally.booking(self, rules: Rules, min_coverage: Share) -> Booking {
   }
 }
 
+fn Tally.evidence_of(self, route: Route?, rules: Rules) -> Evidence? {
+  proved require if route is some(found) { found.covered() <= @open and found.is_named_in(rules) }
+
+  if @open == 0 { none } else { (try route).evidence(rules, @open) }
+}
+
 // The coverage is rounded down to the same places as the minimum, so this comparison is exact.
-fn is_enough(evidence: Evidence?, min_coverage: Share) -> Bool {
-  evidence is some(found) and found.coverage >= min_coverage
+fn factors_if_covered(route: Route?, evidence: Evidence?, min_coverage: Share) -> List<Factor>? {
+  if (try evidence).coverage >= min_coverage { (try route).factors() } else { none }
 }
 
-fn Tally.rate_by(self, route: Route) -> Rate? {
+// The part of a booking that depends on which route is chosen.
+data Choice { outcome: Outcome, buying: Rate? = none, selling: Rate? = none }
+
+// Chooses between the routes. Each is given as its factors, or as none if it's too thin.
+fn Tally.choose(self, direct: List<Factor>?, cross: List<Factor>?) -> Choice {
+  if @open == 0 { return Choice { outcome: :closed } }
+  match (direct, cross) {
+    (some(one), some(other)) if are_far_apart(one, other, @format) => Choice {
+      outcome: :routes_disagree,
+    }
+    (some(factors), _) => @book_by(:direct, factors)
+    (none, some(factors)) => @book_by(:cross, factors)
+    (none, none) => Choice { outcome: :too_thin }
+  }
+}
+
+fn Tally.book_by(self, kind: RouteKind, factors: [Factor]) -> Choice {
   // allow(slow-guard): a route has at most two factors.
-  value = try rate_of(route.factors(), @format)
-  Rate { value, text: rate_text(value, @format) }
-}
-
-// They come from the route that gave the rate, if one did.
-fn Tally.buying_and_selling(self, outcome: Outcome) -> (Rate?, Rate?) {
-  margin = @margin else return (none, none)
-  used = match outcome {
-    :direct(_) => @direct
-    :cross(_) => @cross
-    else => none
+  value = rate_of(factors, @format) else return Choice { outcome: :out_of_range }
+  rate = Rate { value, text: rate_text(value, @format) }
+  outcome = match kind {
+    :direct => Outcome.direct(rate)
+    :cross => Outcome.cross(rate)
   }
 
-  route = used else return (none, none)
-  (@moved_rate_by(route, -margin), @moved_rate_by(route, margin))
+  margin = @margin else return Choice { outcome }
+  Choice {
+    outcome,
+    buying: @moved_rate_by(factors, -margin),
+    selling: @moved_rate_by(factors, margin),
+  }
 }
 
-fn Tally.moved_rate_by(self, route: Route, change: Percent) -> Rate? {
-  spec exact = exact_of(route.legs.map(leg => leg.factor), @format)
-  spec unmoved =
-    digits_of(route.legs.map(leg => leg.factor), @format) * 10.power(9 - @format.places)
+fn Tally.moved_rate_by(self, factors: [Factor], change: Percent) -> Rate? {
+  spec exact = exact_of(factors, @format)
+  spec unmoved = digits_of(factors, @format) * 10.power(9 - @format.places)
 
   claim if result is some(moved) {
     (if change <= 0 { moved.value.units <= unmoved })
@@ -358,7 +337,7 @@ fn Tally.moved_rate_by(self, route: Route, change: Percent) -> Rate? {
 
   claim is_figure(result, moved_digits(exact, change.units, @format.rounding), @format.places)
 
-  value = try moved_rate_of(route.factors(), change, @format)
+  value = try moved_rate_of(factors, change, @format)
   Rate { value, text: rate_text(value, @format) }
 }
 
