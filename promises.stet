@@ -45,8 +45,8 @@ pub proof fn no_rate_is_contradicted(report: Report, ledger: Ledger, period: Per
       and cross_path(ledger.rules, currency.code) is some(cross)
       and is_enough(ledger, currency, direct, from, to)
       and is_enough(ledger, currency, cross, from, to) {
-    (top, bottom) = exact_rate(ledger, direct, currency, from, to)
-    (cross_top, cross_bottom) = exact_rate(ledger, cross, currency, from, to)
+    (top, bottom) = exact_rate(ledger, currency, direct, from, to)
+    (cross_top, cross_bottom) = exact_rate(ledger, currency, cross, from, to)
     top * cross_bottom <= 2 * cross_top * bottom and cross_top * bottom <= 2 * top * cross_bottom
   }
 }
@@ -317,11 +317,11 @@ pub proof fn zero_margin_gives_the_rate(report: Report, ledger: Ledger, period: 
   from = period.start.micros()
   to = period.end.micros()
   if direct_path(ledger.rules, currency.code) is some(path) {
-    moving_keeps_order(exact_rate(ledger, path, currency, from, to), 0, ledger.rules.rounding)
+    moving_keeps_order(exact_rate(ledger, currency, path, from, to), 0, ledger.rules.rounding)
   }
 
   if cross_path(ledger.rules, currency.code) is some(path) {
-    moving_keeps_order(exact_rate(ledger, path, currency, from, to), 0, ledger.rules.rounding)
+    moving_keeps_order(exact_rate(ledger, currency, path, from, to), 0, ledger.rules.rounding)
   }
 }
 

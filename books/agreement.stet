@@ -9,7 +9,7 @@ import ./tally { Tally, tally_keeps_hours }
 import /pricing/average { one_more_shared, shared_time, shared_total }
 import /pricing/consensus { Standing }
 import /pricing/market { Market, Survey }
-import /pricing/rate { Format, denominator, exact_of, numerator }
+import /pricing/rate { Format, denominator, numerator }
 import /pricing/timeline { Span, fills, price_at }
 import /pricing/units { Instant, Share }
 
@@ -410,7 +410,7 @@ proof fn exact_rate_is_right(
   require format.per == currency.per, format.places == currency.places
 
   spec factors = route.legs.map(leg => leg.factor)
-  claim exact_of(factors, format) == exact_rate(ledger, route.path(), currency, from, to) by {
+  claim route.exact_rate(format) == exact_rate(ledger, currency, route.path(), from, to) by {
     unfold numerator(factors) 3
     unfold denominator(factors) 3
     cases route.legs.size == 1

@@ -3,7 +3,7 @@
 import ./ledger { Ledger, only_mids_matter, open_time }
 import ./path { Step, cross_path, direct_path }
 import ./report { Booking, Evidence, Exclusion, Outcome, Period, Rate, Report }
-import ./route { exclusions_on }
+import ./route { RouteKind, exclusions_on }
 import ./rules { Currency }
 import /pricing/market { LeftOut }
 import /pricing/rate { Rounding, is_far_from, moved_digits, round_once }
@@ -40,30 +40,29 @@ pub spec fn is_booking(
     and is_evidence(booking.direct, ledger, currency, direct, from, to)
     and is_evidence(booking.cross, ledger, currency, cross, from, to)
     and if open == 0 {
-      booking.outcome is :closed and has_no_figures(booking)
+      has_no_rate(booking, :closed)
     } else if routes_disagree(ledger, currency, from, to) {
-      booking.outcome is :routes_disagree and has_no_figures(booking)
-    } else if direct is some(path) and is_enough(ledger, currency, path, from, to) {
-      is_outcome(booking.outcome, false, digits(ledger, path, currency, from, to), currency.places)
-        and has_figures(
-          booking,
-          exact_rate(ledger, path, currency, from, to),
-          currency.margin,
-          currency.places,
-          ledger.rules.rounding,
-        )
-    } else if cross is some(path) and is_enough(ledger, currency, path, from, to) {
-      is_outcome(booking.outcome, true, digits(ledger, path, currency, from, to), currency.places)
-        and has_figures(
-          booking,
-          exact_rate(ledger, path, currency, from, to),
-          currency.margin,
-          currency.places,
-          ledger.rules.rounding,
-        )
+      has_no_rate(booking, :routes_disagree)
+    } else if chosen_route(ledger, currency, from, to) is some((kind, path)) {
+      exact = exact_rate(ledger, currency, path, from, to)
+      is_booked_at(booking, kind, exact, currency.margin, currency.places, ledger.rules.rounding)
     } else {
-      booking.outcome is :too_thin and has_no_figures(booking)
+      has_no_rate(booking, :too_thin)
     }
+}
+
+// The direct route if it has enough coverage, and otherwise the cross if that has.
+spec fn chosen_route(
+  ledger: Ledger,
+  currency: Currency,
+  from: Instant,
+  to: Instant,
+) -> (RouteKind, [Step])? {
+  direct = direct_path(ledger.rules, currency.code)
+  cross = cross_path(ledger.rules, currency.code)
+  if direct is some(path) and is_enough(ledger, currency, path, from, to) { return (:direct, path) }
+  if cross is some(path) and is_enough(ledger, currency, path, from, to) { return (:cross, path) }
+  none
 }
 
 // Both routes have enough coverage, and their exact rates are far apart.
@@ -73,8 +72,8 @@ spec fn routes_disagree(ledger: Ledger, currency: Currency, from: Instant, to: I
     and is_enough(ledger, currency, direct, from, to)
     and is_enough(ledger, currency, cross, from, to)
     and is_far_from(
-      exact_rate(ledger, direct, currency, from, to),
-      exact_rate(ledger, cross, currency, from, to),
+      exact_rate(ledger, currency, direct, from, to),
+      exact_rate(ledger, currency, cross, from, to),
     )
 }
 
@@ -173,8 +172,8 @@ pub spec fn mean(
 // The rate by a path, as a top and a bottom, in its last decimal place.
 pub spec fn exact_rate(
   ledger: Ledger,
-  path: [Step],
   currency: Currency,
+  path: [Step],
   from: Instant,
   to: Instant,
 ) -> (Int, Int) {
@@ -191,51 +190,51 @@ pub spec fn exact_rate(
   (top * currency.per * 10.power(currency.places), bottom)
 }
 
-// That rate, rounded to a count of that place.
-pub spec fn digits(
-  ledger: Ledger,
-  path: [Step],
-  currency: Currency,
-  from: Instant,
-  to: Instant,
-) -> Int {
-  (top, bottom) = exact_rate(ledger, path, currency, from, to)
-  round_once(top, bottom, ledger.rules.rounding)
-}
-
-// The outcome has that rate, unless it's zero or more than a billion.
-pub spec fn is_outcome(outcome: Outcome, is_cross: Bool, digits: Int, places: Int) -> Bool {
-  if not 0 <= places <= 9 { return false }
-  units = digits * 10.power(9 - places)
-  if not 0 < units <= 1_000_000_000_000_000_000 { return outcome is :out_of_range }
-  outcome is :direct(rate) | :cross(rate)
-    and (outcome is :cross(_)) == is_cross
-    and rate.value.units == units
-    and rate.text == fixed_point_text(digits, places)
-}
-
-// With a rate and a margin, buying is the exact rate less the margin, and selling is it plus the
-// margin. Otherwise there's neither.
-pub spec fn has_figures(
+// The booking has the exact rate, rounded once, by that kind of route. With a margin, buying is the
+// exact rate less the margin, and selling is it plus the margin. But if the rate is out of range,
+// it has none of the three.
+pub spec fn is_booked_at(
   booking: Booking,
+  kind: RouteKind,
   exact: (Int, Int),
   margin: Percent?,
   places: Int,
   rounding: Rounding,
 ) -> Bool {
-  if booking.outcome is :direct(_) | :cross(_) and margin is some(share) {
-    is_figure(booking.buying, moved_digits(exact, -share.units, rounding), places)
-      and is_figure(booking.selling, moved_digits(exact, share.units, rounding), places)
-  } else {
-    has_no_figures(booking)
+  digits = round_once(exact.0, exact.1, rounding)
+  if booking.outcome is :out_of_range {
+    return is_figure(none, digits, places) and has_no_figures(booking)
   }
+
+  rate_by(booking.outcome, kind) is some(rate)
+    and is_figure(rate, digits, places)
+    and if margin is some(share) {
+      is_figure(booking.buying, moved_digits(exact, -share.units, rounding), places)
+        and is_figure(booking.selling, moved_digits(exact, share.units, rounding), places)
+    } else {
+      has_no_figures(booking)
+    }
+}
+
+// The outcome's rate, if it was booked by that kind of route.
+spec fn rate_by(outcome: Outcome, kind: RouteKind) -> Rate? {
+  match (outcome, kind) {
+    (:direct(rate), :direct) | (:cross(rate), :cross) => rate
+    else => none
+  }
+}
+
+// The booking gives that reason in place of a rate, and has no buying or selling rate.
+pub spec fn has_no_rate(booking: Booking, reason: Outcome) -> Bool {
+  booking.outcome == reason and has_no_figures(booking)
 }
 
 pub spec fn has_no_figures(booking: Booking) -> Bool {
   booking.buying is none and booking.selling is none
 }
 
-// The figure has those digits, unless they're zero or more than a billion.
+// A rate, a buying rate or a selling rate has those digits, which count its last decimal place. If
+// they make zero or more than a billion, it's out of range, and there's none.
 pub spec fn is_figure(figure: Rate?, digits: Int, places: Int) -> Bool {
   if not 0 <= places <= 9 { return false }
   units = digits * 10.power(9 - places)
@@ -282,22 +281,22 @@ pub proof fn same_booking(
 
   direct = direct_path(a.rules, currency.code)
   cross = cross_path(a.rules, currency.code)
-  if direct is some(path) { same_along(a, b, path, currency, from, to) }
-  if cross is some(path) { same_along(a, b, path, currency, from, to) }
+  if direct is some(path) { same_along(a, b, currency, path, from, to) }
+  if cross is some(path) { same_along(a, b, currency, path, from, to) }
 }
 
 proof fn same_along(
   a: Ledger,
   b: Ledger,
-  path: [Step],
   currency: Currency,
+  path: [Step],
   from: Instant,
   to: Instant,
 ) {
   require a.is_alike_for(b, currency, from, to), 1 <= path.size <= 2
 
   claim time_on(a, currency, path, from, to) == time_on(b, currency, path, from, to)
-  claim exact_rate(a, path, currency, from, to) == exact_rate(b, path, currency, from, to)
+  claim exact_rate(a, currency, path, from, to) == exact_rate(b, currency, path, from, to)
   claim exclusions(a, currency, path, from, to) == exclusions(b, currency, path, from, to)
 
   only_mids_matter(a, b, currency, path[0].pair, path[path.size - 1].pair, from, to)
@@ -327,18 +326,18 @@ pub proof fn margin_is_ignored(
   )
 
   if direct_path(ledger.rules, currency.code) is some(path) {
-    ignored_along(ledger, path, currency, from, to)
+    ignored_along(ledger, currency, path, from, to)
   }
 
   if cross_path(ledger.rules, currency.code) is some(path) {
-    ignored_along(ledger, path, currency, from, to)
+    ignored_along(ledger, currency, path, from, to)
   }
 }
 
 proof fn ignored_along(
   ledger: Ledger,
-  path: [Step],
   currency: Currency,
+  path: [Step],
   from: Instant,
   to: Instant,
 ) {
@@ -346,6 +345,6 @@ proof fn ignored_along(
 
   spec plain = Currency { ..currency, margin: none }
   claim time_on(ledger, currency, path, from, to) == time_on(ledger, plain, path, from, to)
-  claim exact_rate(ledger, path, currency, from, to) == exact_rate(ledger, path, plain, from, to)
+  claim exact_rate(ledger, currency, path, from, to) == exact_rate(ledger, plain, path, from, to)
   claim exclusions(ledger, currency, path, from, to) == exclusions(ledger, plain, path, from, to)
 }

@@ -5,7 +5,7 @@ import ./path { cross_path, direct_path }
 import ./report { Booking, Evidence, Outcome, Rate }
 import ./route { Route, RouteKind, takes }
 import ./rules { BadRules, Currency, Rules }
-import ./statement { has_figures, has_no_figures, is_figure, is_outcome }
+import ./statement { has_no_rate, is_booked_at, is_figure }
 import /pricing/market { Survey }
 import /pricing/rate {
   Factor, Format, are_far_apart, digits_of, exact_of, is_far_from, moved_digits, moved_rate_of,
@@ -190,40 +190,24 @@ pub spec fn Tally.is_shown_by(self, booking: Booking, rules: Rules, min_coverage
     and shows(booking.direct, @direct, rules, @open)
     and shows(booking.cross, @cross, rules, @open)
     and if @open == 0 {
-      booking.outcome is :closed and has_no_figures(booking)
+      has_no_rate(booking, :closed)
     } else if @routes_disagree(booking, min_coverage) {
-      booking.outcome is :routes_disagree and has_no_figures(booking)
-    } else if @direct is some(route) and covers(booking.direct, min_coverage, @open) {
-      is_outcome(
-        booking.outcome,
-        false,
-        digits_of(route.legs.map(leg => leg.factor), @format),
-        @format.places,
-      )
-        and has_figures(
-          booking,
-          route.exact_rate(@format),
-          @margin,
-          @format.places,
-          @format.rounding,
-        )
-    } else if @cross is some(route) and covers(booking.cross, min_coverage, @open) {
-      is_outcome(
-        booking.outcome,
-        true,
-        digits_of(route.legs.map(leg => leg.factor), @format),
-        @format.places,
-      )
-        and has_figures(
-          booking,
-          route.exact_rate(@format),
-          @margin,
-          @format.places,
-          @format.rounding,
-        )
+      has_no_rate(booking, :routes_disagree)
+    } else if @chosen_route(booking, min_coverage) is some((kind, route)) {
+      exact = route.exact_rate(@format)
+      is_booked_at(booking, kind, exact, @margin, @format.places, @format.rounding)
     } else {
-      booking.outcome is :too_thin and has_no_figures(booking)
+      has_no_rate(booking, :too_thin)
     }
+}
+
+spec fn Tally.chosen_route(self, booking: Booking, min_coverage: Share) -> (RouteKind, Route)? {
+  if @direct is some(route) and covers(booking.direct, min_coverage, @open) {
+    return (:direct, route)
+  }
+
+  if @cross is some(route) and covers(booking.cross, min_coverage, @open) { return (:cross, route) }
+  none
 }
 
 spec fn Tally.routes_disagree(self, booking: Booking, min_coverage: Share) -> Bool {
