@@ -7,8 +7,8 @@
 part promises
 
 import ./books/agreement {
-  all_count, booking_is_right, both_count, describes, remembers, survey_is_right, tallies_stay,
-  tally_grows, tally_has_room,
+  tallies_match_ledger, booking_is_right, tally_matches_ledger, describes, remembers,
+  survey_is_right, tallies_stay, tally_grows, tally_has_room,
 }
 import ./books/hours { Hours }
 import ./books/ledger {
@@ -91,7 +91,7 @@ pub type Builder {
   claim remembers(@markets, @ledger(), @settled)
   claim @tallies.size == @rules.currencies.size
     and every i, tally in @tallies { tally.is_for(@rules, @rules.currencies[i]) }
-  claim all_count(
+  claim tallies_match_ledger(
     @tallies,
     @ledger(),
     @period.start.micros(),
@@ -271,7 +271,13 @@ export fn Builder.close(edit self, now: Moment, next: Period) -> Report fails Ba
   // The next period starts from nothing.
   prove every tally in @tallies { tally.is_blank(@rules.banks.size) }
   prove every i, tally in @tallies {
-    both_count(tally, ledger, @rules.currencies[i], next.start.micros(), next.start.micros())
+    tally_matches_ledger(
+      tally,
+      ledger,
+      @rules.currencies[i],
+      next.start.micros(),
+      next.start.micros(),
+    )
   }
 
   @period = next
@@ -368,7 +374,7 @@ fn Builder.settle_stretch(edit self, until: Instant) {
     for edit tally in @tallies { tally.record(surveys, from, until) }
 
     prove every i, tally in @tallies {
-      both_count(tally, ledger, @rules.currencies[i], @period.start.micros(), until)
+      tally_matches_ledger(tally, ledger, @rules.currencies[i], @period.start.micros(), until)
     } by {
       tally_grows(
         (old @tallies)[i],

@@ -1,12 +1,12 @@
 // How the builder's parts stand for a Ledger, and the lemmas that keep them so.
 
-import ./ledger { Entry, Ledger, latest, one_more, only_mids_matter, open_time }
+import ./ledger { Entry, Ledger, latest, one_microsecond_more, only_mids_matter, open_time }
 import ./report { Booking, Evidence }
 import ./route { Route, exclusions_of }
 import ./rules { Currency, Rules }
 import ./statement { exact_rate, exclusions, is_booking, is_evidence, times_left_out, time_on }
 import ./tally { Tally, tally_keeps_hours }
-import /pricing/average { one_more_shared, shared_time, shared_total }
+import /pricing/average { one_shared_microsecond_more, shared_time, shared_total }
 import /pricing/consensus { Standing }
 import /pricing/market { Market, Survey }
 import /pricing/rate { Format, denominator, numerator }
@@ -85,7 +85,13 @@ pub proof fn survey_is_right(
 }
 
 // The route's totals count each of the currency's open microseconds in that time once.
-pub spec fn counts(route: Route, ledger: Ledger, currency: Currency, from: Int, to: Int) -> Bool {
+pub spec fn route_matches_ledger(
+  route: Route,
+  ledger: Ledger,
+  currency: Currency,
+  from: Int,
+  to: Int,
+) -> Bool {
   opaque
   every i, leg in route.legs {
     partner = route.legs[route.legs.size - 1 - i].pair
@@ -99,7 +105,8 @@ pub spec fn counts(route: Route, ledger: Ledger, currency: Currency, from: Int, 
   }
 }
 
-pub spec fn both_count(
+// The tally has the currency's open time, and each route that it has matches the ledger.
+pub spec fn tally_matches_ledger(
   tally: Tally,
   ledger: Ledger,
   currency: Currency,
@@ -107,13 +114,14 @@ pub spec fn both_count(
   to: Int,
 ) -> Bool {
   tally.open == open_time(ledger.rules, currency, from, to)
-    and (if tally.direct is some(route) { counts(route, ledger, currency, from, to) })
-    and (if tally.cross is some(route) { counts(route, ledger, currency, from, to) })
+    and (if tally.direct is some(route) { route_matches_ledger(route, ledger, currency, from, to) })
+    and (if tally.cross is some(route) { route_matches_ledger(route, ledger, currency, from, to) })
 }
 
-pub spec fn all_count(tallies: [Tally], ledger: Ledger, from: Int, to: Int) -> Bool {
+// Each of the rules' currencies has such a tally, in their order.
+pub spec fn tallies_match_ledger(tallies: [Tally], ledger: Ledger, from: Int, to: Int) -> Bool {
   tallies.size == ledger.rules.currencies.size and every i, tally in tallies {
-    both_count(tally, ledger, ledger.rules.currencies[i], from, to)
+    tally_matches_ledger(tally, ledger, ledger.rules.currencies[i], from, to)
   }
 }
 
@@ -140,8 +148,8 @@ proof fn totals_grow(
 
   if from < to {
     totals_grow(own, other, ledger, currency, pair, partner, start, from, to - 1)
-    one_more(ledger, currency, pair, partner, start, to - 1)
-    one_more_shared(own, other, from, to - 1)
+    one_microsecond_more(ledger, currency, pair, partner, start, to - 1)
+    one_shared_microsecond_more(own, other, from, to - 1)
   }
 }
 
@@ -170,10 +178,10 @@ proof fn route_grows(
   require start <= from <= to,
     every pair, survey in surveys { describes(survey, ledger, pair, from, to) }
   require every now in from..to { ledger.rules.is_open(currency, now) }
-  require counts(before, ledger, currency, start, from),
+  require route_matches_ledger(before, ledger, currency, start, from),
     after.is_after_recording(before, surveys, from, to)
 
-  claim counts(after, ledger, currency, start, to)
+  claim route_matches_ledger(after, ledger, currency, start, to)
 
   first = before.legs[0].pair
   last = before.legs[before.legs.size - 1].pair
@@ -229,7 +237,7 @@ proof fn closed_adds_nothing(
 
   if from < to {
     closed_adds_nothing(ledger, currency, pair, partner, start, from, to - 1)
-    one_more(ledger, currency, pair, partner, start, to - 1)
+    one_microsecond_more(ledger, currency, pair, partner, start, to - 1)
   }
 }
 
@@ -242,9 +250,9 @@ proof fn route_rests(
   to: Int,
 ) {
   require start <= from <= to, every now in from..to { not ledger.rules.is_open(currency, now) }
-  require counts(route, ledger, currency, start, from)
+  require route_matches_ledger(route, ledger, currency, start, from)
 
-  claim counts(route, ledger, currency, start, to)
+  claim route_matches_ledger(route, ledger, currency, start, to)
 
   first = route.legs[0].pair
   last = route.legs[route.legs.size - 1].pair
@@ -267,9 +275,9 @@ proof fn open_time_grows(
 }
 
 proof fn route_stays(route: Route, a: Ledger, b: Ledger, currency: Currency, from: Int, to: Int) {
-  require a.is_alike(b, from, to), counts(route, a, currency, from, to)
+  require a.is_alike(b, from, to), route_matches_ledger(route, a, currency, from, to)
 
-  claim counts(route, b, currency, from, to)
+  claim route_matches_ledger(route, b, currency, from, to)
 
   first = route.legs[0].pair
   last = route.legs[route.legs.size - 1].pair
@@ -279,11 +287,13 @@ proof fn route_stays(route: Route, a: Ledger, b: Ledger, currency: Currency, fro
 
 // Totals that hold for one ledger hold for any that's alike.
 pub proof fn tallies_stay(tallies: [Tally], a: Ledger, b: Ledger, from: Int, to: Int) {
-  require a.is_alike(b, from, to), all_count(tallies, a, from, to)
+  require a.is_alike(b, from, to), tallies_match_ledger(tallies, a, from, to)
 
-  claim all_count(tallies, b, from, to)
+  claim tallies_match_ledger(tallies, b, from, to)
 
-  prove every i, tally in tallies { both_count(tally, b, b.rules.currencies[i], from, to) } by {
+  prove every i, tally in tallies {
+    tally_matches_ledger(tally, b, b.rules.currencies[i], from, to)
+  } by {
     if tally.direct is some(route) { route_stays(route, a, b, a.rules.currencies[i], from, to) }
 
     // The cross stays for the same reason.
@@ -303,7 +313,8 @@ pub proof fn tally_has_room(
 ) {
   require start <= from <= to, surveys.size == ledger.rules.pairs.size
   require every pair, survey in surveys { describes(survey, ledger, pair, from, to) }
-  require both_count(tally, ledger, currency, start, from), tally.is_for(ledger.rules, currency)
+  require tally_matches_ledger(tally, ledger, currency, start, from),
+    tally.is_for(ledger.rules, currency)
 
   claim tally.has_room(surveys, to - from)
 }
@@ -321,11 +332,11 @@ pub proof fn tally_grows(
 ) {
   require start <= from <= to,
     every pair, survey in surveys { describes(survey, ledger, pair, from, to) }
-  require both_count(before, ledger, currency, start, from),
+  require tally_matches_ledger(before, ledger, currency, start, from),
     after.is_after_recording(before, surveys, from, to)
   require before.is_for(ledger.rules, currency), before.is_steady(from, to)
 
-  claim both_count(after, ledger, currency, start, to)
+  claim tally_matches_ledger(after, ledger, currency, start, to)
 
   // The tally's hours are the rules', so the whole stretch is open or the whole of it is closed.
   tally_keeps_hours(before, ledger.rules, currency, from, to)
@@ -358,7 +369,8 @@ pub proof fn booking_is_right(
   to: Instant,
 ) {
   require from < to, min_coverage == ledger.rules.min_coverage
-  require tally.is_for(ledger.rules, currency), both_count(tally, ledger, currency, from, to)
+  require tally.is_for(ledger.rules, currency),
+    tally_matches_ledger(tally, ledger, currency, from, to)
   require tally.is_shown_by(booking, ledger.rules, min_coverage)
 
   claim is_booking(booking, ledger, currency, from, to)
@@ -383,7 +395,7 @@ proof fn evidence_is_right(
   to: Instant,
 ) {
   require from < to,
-    counts(route, ledger, currency, from, to),
+    route_matches_ledger(route, ledger, currency, from, to),
     route.is_shown_by(evidence, ledger.rules, open_time(ledger.rules, currency, from, to))
 
   claim is_evidence(evidence, ledger, currency, route.path(), from, to)
@@ -406,7 +418,7 @@ proof fn exact_rate_is_right(
   from: Instant,
   to: Instant,
 ) {
-  require counts(route, ledger, currency, from, to)
+  require route_matches_ledger(route, ledger, currency, from, to)
   require format.per == currency.per, format.places == currency.places
 
   spec factors = route.legs.map(leg => leg.factor)

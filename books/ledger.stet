@@ -181,8 +181,8 @@ pub proof fn periods_add_up(
 
   if middle < to {
     periods_add_up(ledger, currency, pair, partner, from, middle, to - 1)
-    one_more(ledger, currency, pair, partner, from, to - 1)
-    one_more(ledger, currency, pair, partner, middle, to - 1)
+    one_microsecond_more(ledger, currency, pair, partner, from, to - 1)
+    one_microsecond_more(ledger, currency, pair, partner, middle, to - 1)
   }
 }
 
@@ -281,12 +281,14 @@ proof fn same_totals(
 
   if from < to {
     same_totals(a, b, currency, pair, partner, from, to - 1)
-    one_more(a, currency, pair, partner, from, to - 1)
-    one_more(b, currency, pair, partner, from, to - 1)
+    one_microsecond_more(a, currency, pair, partner, from, to - 1)
+    one_microsecond_more(b, currency, pair, partner, from, to - 1)
   }
 }
 
-pub proof fn one_more(
+// The microsecond at `now` adds itself and its price to the totals if it's covered, and otherwise
+// adds nothing.
+pub proof fn one_microsecond_more(
   ledger: Ledger,
   currency: Currency,
   pair: Int,

@@ -95,7 +95,7 @@ proof fn spans_hold(
     last = change - 1
     prove price_at(spans, last) == spans[i].price and price_at(partner, last) == partner[j].price
     spans_hold(spans, partner, i, j, from, now, last, to)
-    one_more_shared(spans, partner, from, last)
+    one_shared_microsecond_more(spans, partner, from, last)
   }
 }
 
@@ -140,7 +140,9 @@ proof fn totals_within(spans: [Span], partner: [Span], from: Int, to: Int, low: 
   if from < to { totals_within(spans, partner, from, to - 1, low, high) }
 }
 
-pub proof fn one_more_shared(spans: [Span], partner: [Span], from: Int, now: Int) {
+// The microsecond at `now` adds itself and its price to the totals if both have a price then, and
+// otherwise adds nothing.
+pub proof fn one_shared_microsecond_more(spans: [Span], partner: [Span], from: Int, now: Int) {
   require from <= now
 
   spec is_shared = price_at(spans, now) is not none and price_at(partner, now) is not none
