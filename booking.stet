@@ -56,9 +56,6 @@ pub table BadPeriod | reason: Str {
   not_over          | "quotes for this period may still arrive"
 }
 
-// Settling visits every pair and route, so it waits until there's at least this much time to do.
-const settling_step = 1s
-
 pub type Builder {
   rules: Rules,
   min_coverage: Share,
@@ -70,8 +67,8 @@ pub type Builder {
   period: Period,
   // All time before this is settled.
   settled: Instant = -(1 << 59),
-  // How many more quotes have to be taken before one of them may settle time. Settling visits each
-  // bank on each pair, quoted or not, so it waits for that many quotes to share its cost.
+  // The count that `settle_if_due` waits for. It's an i128 so that banks times pairs is proved to
+  // fit, since the rules limit neither, and `push` mustn't panic.
   quotes_to_wait: i128 = 0,
   // Every quote that was taken. Only proofs have this, so it takes no memory.
   taken: ProofOnly<List<Entry>> = proof_only([]),
@@ -185,7 +182,8 @@ export fn Builder.push(edit self, quote: Quote, now: Moment) fails Refusal {
   // Time isn't settled while a timely quote could still arrive for it.
   claim @settled <= max(old @settled, now.micros() - @max_skew)
 
-  // When and how far it's settled has nothing to do with the calendar.
+  // This is the rule of `settle_if_due`. It says exactly when and how far time is settled, which
+  // shows that no calendar, holiday or margin has a part in it.
   spec due = old min(now.micros() - @max_skew, @period.end.micros())
   claim if succeeds {
     if old @quotes_to_wait <= 1 and due - old @settled >= max(settling_step.micros(), @max_skew) {
@@ -195,6 +193,12 @@ export fn Builder.push(edit self, quote: Quote, now: Moment) fails Refusal {
     }
   }
 
+  @store(@checked_entry(quote, now))
+  @settle_if_due(now)
+}
+
+// Returns the quote in the form that's stored, or fails with its first fault.
+fn Builder.checked_entry(self, quote: Quote, now: Moment) -> Entry fails Refusal {
   bank = @rules.banks.find_where(name => name.bytes == quote.bank) else fail Refusal.unknown_bank
   pair =
     @rules.pairs.find_where(pair => pair.name.bytes == quote.pair) else fail Refusal.unknown_pair
@@ -208,9 +212,17 @@ export fn Builder.push(edit self, quote: Quote, now: Moment) fails Refusal {
   if quote.stamp_micros > now.micros() + @max_skew { fail Refusal.too_early }
   at = Instant.of(quote.stamp_micros) else fail Refusal.too_early
 
-  tick = Tick { at, mid: quote.bid.units + quote.ask.units }
-  @markets[pair].add(bank, tick)
-  @taken = proof_only(@taken + [Entry { pair, bank, tick }])
+  Entry { pair, bank, tick: Tick { at, mid: quote.bid.units + quote.ask.units } }
+}
+
+fn Builder.store(edit self, entry: Entry) {
+  proved require entry.pair < @rules.pairs.size and entry.bank < @rules.banks.size
+  proved require entry.tick.at >= @settled
+
+  claim @taken == old @taken + [entry]
+
+  @markets[entry.pair].add(entry.bank, entry.tick)
+  @taken = proof_only(@taken + [entry])
 
   // The quote isn't stamped in settled time, so the totals still hold.
   proof tallies_stay(
@@ -220,11 +232,22 @@ export fn Builder.push(edit self, quote: Quote, now: Moment) fails Refusal {
     @period.start.micros(),
     max(@settled, @period.start.micros()),
   )
+}
 
+const settling_step = 1s
+
+// Counts a quote that was taken, and may settle the period's time up to `max_skew` before `now`.
+// Settling visits every route, and each bank on each pair, quoted or not. So it waits for both of
+// these:
+// - Enough quotes to share that cost. Since a quote last settled time, as many have to have been
+//   taken as there are banks times pairs. A new builder doesn't wait for any.
+// - Enough time to settle. That's at least `settling_step`, and at least `max_skew`, which usually
+//   leaves room for a clock that goes back.
+// `close` waits for neither, and leaves the count alone.
+fn Builder.settle_if_due(edit self, now: Moment) {
   if @quotes_to_wait > 0 { @quotes_to_wait -= 1 }
 
-  // A step is also at least `max_skew` long, which usually leaves room for a clock that goes back.
-  until = min(earliest, @period.end.micros())
+  until = min(now.micros() - @max_skew, @period.end.micros())
   if @quotes_to_wait == 0 and until - @settled >= max(settling_step.micros(), @max_skew) {
     @settle(until)
     @quotes_to_wait = i128(@rules.banks.size) * @rules.pairs.size

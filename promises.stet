@@ -339,7 +339,7 @@ spec fn are_in_step(a: Builder, b: Builder) -> Bool {
 
 // A calendar or a margin never changes which quotes are taken: builders that are in step both take
 // a quote or both refuse it, and are then still in step.
-pub fn calendar_refuses_no_quote(
+pub fn calendar_or_margin_refuses_no_quote(
   a: Builder,
   b: Builder,
   quote: Quote,
@@ -353,7 +353,7 @@ pub fn calendar_refuses_no_quote(
 }
 
 // Nor does closing a period put them out of step.
-pub fn calendar_refuses_no_close(
+pub fn calendar_or_margin_refuses_no_close(
   a: Builder,
   b: Builder,
   now: Moment,
