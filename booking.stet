@@ -10,13 +10,16 @@ import ./books/agreement {
   tallies_match_ledger, booking_is_right, tally_matches_ledger, describes, remembers,
   survey_is_right, tallies_stay, tally_grows, tally_has_room,
 }
-import ./books/hours { Hours }
+import ./books/checks {
+  BadRules, check_calendar, check_coverage_and_skew, check_currency, check_names, check_pair_limits,
+  check_via,
+}
 import ./books/ledger {
   Entry, Ledger, no_time_means_never, none_covered, one_entry_more, still_latest,
 }
 import ./books/path { cross_path, direct_path, step }
 import ./books/report { Booking, Outcome, Period, Report }
-import ./books/rules { BadRules, Currency, Rules, all_differ, is_visible }
+import ./books/rules { Currency, Rules, all_differ, is_visible }
 import ./books/statement {
   exact_rate, has_no_figures, is_booking, is_enough, is_report, margin_is_ignored, same_booking,
   same_report,
@@ -140,18 +143,19 @@ export fn Builder.new(rules: Rules, period: Period) -> Builder fails BadRules | 
     }
   }
 
-  rules.check_characters()
-  rules.check_names()
-  rules.check_via()
-
-  // Each currency has hours of its own, but a bad calendar is refused even if none is listed.
-  if rules.calendar is some(calendar) { _ = Hours.new(calendar) }
+  // Of several faults, the first in this order is the one that's reported.
+  check_names(rules)
+  check_via(rules)
+  if rules.calendar is some(calendar) { check_calendar(calendar) }
   if period.start >= period.end { fail BadPeriod.empty }
+  check_coverage_and_skew(rules)
+  for pair in rules.pairs { check_pair_limits(rules, pair) }
+  for currency in rules.currencies { check_currency(rules, currency) }
 
   Builder {
     rules,
-    min_coverage: rules.checked_coverage(),
-    max_skew: rules.checked_skew(),
+    min_coverage: rules.min_coverage,
+    max_skew: rules.max_skew.micros(),
     markets: rules.pairs.map(pair => rules.new_market(pair)),
     tallies: rules.currencies.map(currency => Tally.new(rules, currency)),
     period,

@@ -3,7 +3,7 @@
 
 import time
 import ./calendar { Calendar, Holiday, Session }
-import ./rules { BadRules, Currency, Rules, reject }
+import ./rules { Currency, Rules }
 import /pricing/units { Instant }
 
 const day_length = 86_400_000_000
@@ -54,102 +54,48 @@ spec fn are_those_on(sessions: [Session], weekday: Int, all: [Session]) -> Bool 
     }
 }
 
-// Returns none if the rules have no calendar.
-pub fn Hours.of(rules: Rules, currency: Currency) -> Hours? fails BadRules {
-  claim succeeds == rules.has_sound_hours(currency)
-  claim if succeeds { are_hours_of(result, rules, currency) }
-
-  if rules.calendar is none and currency.holidays.first() is some(holiday) {
-    reject("{currency.code}'s holidays have {holiday}, but there's no calendar")
-  }
-
-  var hours = Hours.new(try rules.calendar)
-  hours.add_holidays(currency.holidays, currency.code)
-  hours
-}
-
 pub spec fn are_hours_of(hours: Hours?, rules: Rules, currency: Currency) -> Bool {
   calendar = rules.calendar else return hours is none
   hours is some(found) and found.is_for(calendar, currency.holidays)
 }
 
-pub fn Hours.new(calendar: Calendar) -> Hours fails BadRules {
-  claim succeeds == calendar.is_sound()
-  claim if succeeds { result.is_for(calendar, []) }
+pub fn Hours.new(calendar: Calendar, own_holidays: [Holiday] = []) -> Hours {
+  proved require calendar.is_sound() and every holiday in own_holidays { holiday.is_real() }
 
-  if not -12h <= calendar.utc_offset <= 14h {
-    reject("the calendar needs a utc_offset from -12 to +14 hours")
-  }
+  claim result.is_for(calendar, own_holidays)
 
-  if calendar.sessions.is_empty() { reject("the calendar has no sessions") }
-  for session in calendar.sessions { check_session(session) }
-
-  var hours = Hours {
+  Hours {
     offset: calendar.utc_offset.micros(),
-    week: List.filled_by(7, n => sessions_on(n + 1, calendar.sessions)),
-    days_off: [],
+    week: List.filled_by(7, n => sessions_on(n + 1, calendar)),
+    days_off: days_of(calendar.holidays + own_holidays),
   }
-
-  hours.add_holidays(calendar.holidays, "the calendar")
-  hours
 }
 
-fn Hours.add_holidays(edit self, holidays: [Holiday], owner: Str) fails BadRules {
-  claim succeeds == holidays.all(holiday => holiday.is_real())
-  claim @offset == old @offset and @week == old @week
-  claim if succeeds {
-    every day: Int {
-      @days_off.has(day)
-        == ((old @days_off).has(day) or holidays.any(holiday => holiday.falls_on(day)))
-    }
-  }
+fn sessions_on(weekday: Int, calendar: Calendar) -> List<Session> {
+  proved require calendar.is_sound()
 
-  @days_off = (@days_off + holidays.map(holiday => day_of(holiday, owner))).sorted()
+  claim are_in_order(result) and are_those_on(result, weekday, calendar.sessions)
+
+  calendar.sessions
+    .filter(session => session.weekday == weekday)
+    .sorted_by(session => session.opens)
 }
 
-const weekday_names: [Str; 7] = [
-  "Monday", "Tuesday", "Wednesday", "Thursday", "Friday", "Saturday", "Sunday",
-]
+fn days_of(holidays: [Holiday]) -> List<Int> {
+  proved require every holiday in holidays { holiday.is_real() }
 
-fn check_session(session: Session) fails BadRules {
-  if not 1 <= session.weekday <= 7 {
-    reject("sessions need a weekday from 1 for Monday to 7 for Sunday, and not {session.weekday}")
+  claim is_ascending(result)
+  claim every day: Int {
+    result.has(day) == holidays.any(holiday => holiday.falls_on(day))
   }
 
-  name = weekday_names[session.weekday - 1]
-  if not (0s <= session.opens <= 24h and 0s <= session.closes <= 24h) {
-    reject("sessions on {name} have to open and close from 0:00 to 24:00")
-  }
-
-  if session.closes <= session.opens { reject("sessions on {name} have to close after they open") }
+  holidays.map(holiday => day_of(holiday)).sorted()
 }
 
-fn sessions_on(weekday: Int, all: [Session]) -> List<Session> fails BadRules {
-  require 1 <= weekday <= 7
-  proved require every session in all { 0s <= session.opens < session.closes <= 24h }
+fn day_of(holiday: Holiday) -> Int {
+  proved require holiday.is_real()
 
-  claim succeeds == every j in 0..all.size {
-    every i in 0..j { not (all[i].weekday == weekday and all[i].overlaps(all[j])) }
-  }
-
-  claim if succeeds { are_in_order(result) and are_those_on(result, weekday, all) }
-
-  sessions = all.filter(session => session.weekday == weekday).sorted_by(session => session.opens)
-  for i in 1..sessions.size {
-    if sessions[i].opens < sessions[i - 1].closes {
-      reject("sessions on {weekday_names[weekday - 1]} overlap")
-    }
-  }
-
-  sessions
-}
-
-fn day_of(holiday: Holiday, owner: Str) -> Int fails BadRules {
-  if time.Date.of(holiday.year, holiday.month, holiday.day) is some(date) and date.year >= 1970 {
-    return date.day_number()
-  }
-
-  reject("{owner}'s holidays have {holiday}, which isn't a date from 1970 to 9999")
+  time.Date { year: holiday.year, month: holiday.month, day: holiday.day }.day_number()
 }
 
 pub spec fn Hours.is_open(self, now: Int) -> Bool {
@@ -159,7 +105,7 @@ pub spec fn Hours.is_open(self, now: Int) -> Bool {
     and @week[(day + 3).floor_mod(7)].any(session => session.holds(local.floor_mod(day_length)))
 }
 
-// Checking and sorting a calendar doesn't change what it means.
+// Sorting a calendar doesn't change what it means.
 pub proof fn hours_are_right(hours: Hours, calendar: Calendar, own_holidays: [Holiday], now: Int) {
   require hours.is_for(calendar, own_holidays)
 

@@ -1,5 +1,6 @@
 // Samples that several modules' tests share.
 
+import ./calendar { Calendar, Session }
 import ./rules { Currency, Pair, Rules }
 import /pricing/market { LeftOut, Survey }
 import /pricing/timeline { Span }
@@ -38,4 +39,12 @@ pub fn surveys_of(prices: [(Amount, Instant)]) -> List<Survey> {
     if until < 100 { spans.push(Span { from: until, to: 100, price: none }) }
     Survey { spans, left_out: List.filled(3, LeftOut {}) }
   })
+}
+
+pub fn session(weekday: Int, opens: Duration, closes: Duration) -> Session {
+  Session { weekday, opens, closes }
+}
+
+pub fn calendar_of(sessions: [Session], utc_offset: Duration = 0s) -> Calendar {
+  Calendar { utc_offset, sessions }
 }

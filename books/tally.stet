@@ -4,7 +4,7 @@ import ./hours { Hours, are_hours_of, hours_are_right }
 import ./path { cross_path, direct_path }
 import ./report { Booking, Evidence, Outcome, Rate }
 import ./route { Route, RouteKind, takes }
-import ./rules { BadRules, Currency, Rules }
+import ./rules { Currency, Rules }
 import ./statement { has_no_rate, is_booked_at, is_figure }
 import /pricing/market { Survey }
 import /pricing/rate {
@@ -39,29 +39,19 @@ pub spec fn Tally.is_for(self, rules: Rules, currency: Currency) -> Bool {
     and are_hours_of(@hours, rules, currency)
 }
 
-pub fn Tally.new(rules: Rules, currency: Currency) -> Tally fails BadRules {
-  claim if succeeds { result.is_for(rules, currency) }
-  claim succeeds
-    == (currency.code != rules.home
-      and (direct_path(rules, currency.code) is not none
-        or cross_path(rules, currency.code) is not none)
-      and currency.per >= 1
-      and 0 <= currency.places <= 9
-      and (if currency.margin is some(margin) { 0 <= margin < 100 })
-      and rules.has_sound_hours(currency))
+pub fn Tally.new(rules: Rules, currency: Currency) -> Tally {
+  proved require currency.has_sound_figures() and rules.has_sound_hours(currency)
 
-  code = currency.code
-  if code == rules.home { fail BadRules { message: "{code} is the home currency" } }
+  claim result.is_for(rules, currency)
 
-  direct = Route.direct(rules, code)
-  cross = Route.cross(rules, code)
-  if direct is none and cross is none {
-    fail BadRules { message: "no pairs lead from {code} to {rules.home}" }
+  Tally {
+    code: currency.code,
+    format: Format { per: currency.per, places: currency.places, rounding: rules.rounding },
+    margin: currency.margin,
+    direct: Route.direct(rules, currency.code),
+    cross: Route.cross(rules, currency.code),
+    hours: rules.calendar.map(calendar => Hours.new(calendar, currency.holidays)),
   }
-
-  format = rules.format_of(currency)
-  margin = currency.checked_margin()
-  Tally { code, format, margin, direct, cross, hours: Hours.of(rules, currency) }
 }
 
 pub spec fn Tally.is_open_at(self, now: Int) -> Bool {

@@ -33,13 +33,3 @@ test "there's no rate if either leg is too thin as well" {
 test "a rate that would round to zero isn't booked" {
   expect book(Currency { code: "KRW", per: 1, places: 2 }, 0, 0, 0).outcome == :out_of_range
 }
-
-test "a currency needs a route home" {
-  expect Tally.new(tokyo_rules(), Currency { ..euro, code: "GBP" }) fails BadRules {
-    message: "no pairs lead from GBP to JPY",
-  }
-
-  expect Tally.new(tokyo_rules(), Currency { ..euro, code: "JPY" }) fails BadRules {
-    message: "JPY is the home currency",
-  }
-}

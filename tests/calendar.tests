@@ -5,8 +5,9 @@ import time
 import ./house { house_rules, offer, pair, rate }
 import /booking { Builder }
 import /books/calendar { Calendar, Holiday, Session }
+import /books/checks { BadRules }
 import /books/report { Booking, Evidence, Exclusion, Period }
-import /books/rules { BadRules, Currency, Rules }
+import /books/rules { Currency, Rules }
 import /pricing/units { Amount }
 
 // The time since 1970 at which a day begins.

@@ -3,7 +3,8 @@
 import ./house { house_rules, pair, start }
 import /booking { BadPeriod }
 import /books/calendar { Calendar, Holiday }
-import /books/rules { BadRules, Currency, Rules }
+import /books/checks { BadRules }
+import /books/rules { Currency, Rules }
 
 fn complaint(rules: Rules, length: Duration = 60s) -> Text? {
   _ = start(rules, length) catch e {

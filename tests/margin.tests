@@ -3,8 +3,9 @@
 import ./house { house_rules, offer, pair, rate }
 import /booking { Builder }
 import /books/calendar { Calendar, Holiday, Session }
+import /books/checks { BadRules }
 import /books/report { Booking, Period }
-import /books/rules { BadRules, Currency, Rules }
+import /books/rules { Currency, Rules }
 import /pricing/rate as rates { Rounding }
 import /pricing/units { Amount, Percent }
 

@@ -1,7 +1,8 @@
 // Pairs that no route uses, by mistake or on purpose.
 
 import ./house { finish, house_rules, offer, pair, rate, start }
-import /books/rules { BadRules, Rules }
+import /books/checks { BadRules }
+import /books/rules { Rules }
 
 fn euro_rules(third: Str) -> Rules {
   house_rules([pair("USD/JPY"), pair("EUR/USD"), pair(third)], "EUR")

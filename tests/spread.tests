@@ -1,7 +1,8 @@
 import ./house { finish, house_rules, offer, pair, rate, start }
 import /booking { Refusal }
+import /books/checks { BadRules }
 import /books/report { Booking, Exclusion }
-import /books/rules { BadRules, Rules }
+import /books/rules { Rules }
 import /pricing/units { Amount, Percent }
 
 // Aoba quotes each minute for a day, and pulls its bid for five of them. Returns the booking, and

@@ -1,6 +1,7 @@
 import ./house { finish, house_rules, offer, pair, rate, start }
+import /books/checks { BadRules }
 import /books/report { Booking }
-import /books/rules { BadRules, Rules }
+import /books/rules { Rules }
 
 fn euro_rules(via: Str, pairs: [Str] = ["USD/JPY", "EUR/JPY", "EUR/USD"]) -> Rules {
   Rules { ..house_rules(pairs.map(name => pair(name)), "EUR"), via }
