@@ -28,12 +28,11 @@ pub fn rate_of(factors: [Factor], format: Format) -> Amount? {
   claim (result is not none) == (0 < units <= 1_000_000_000_000_000_000)
   claim if result is some(rate) { rate.units == units }
 
-  all_places = rounded(factors, format).mul_int(10.pow(9 - format.places))
-  rate = Amount.units(try all_places.to_int())
-  if 0 < rate <= max_amount { rate } else { none }
+  (top, bottom) = fraction_of(factors, format)
+  amount_of(rounded(top, bottom, format.rounding), format)
 }
 
-// Returns that product plus `change` percent of it. The change is one more factor, so the result is
+// Returns that product plus `change` percent of it. The exact fraction is moved, so the result is
 // still rounded only once.
 pub fn moved_rate_of(factors: [Factor], change: Percent, format: Format) -> Amount? {
   require factors.all(factor => factor.average.time > 0), -100 < change < 100
@@ -43,34 +42,16 @@ pub fn moved_rate_of(factors: [Factor], change: Percent, format: Format) -> Amou
   claim (result is not none) == (0 < units <= 1_000_000_000_000_000_000)
   claim if result is some(rate) { rate.units == units }
 
-  average = Average { time: 1, total: (whole + change.units) * (median_of_one / whole) }
-  all = factors + [Factor { average, is_inverted: false }]
-  proof one_factor_more(factors, all, change.units, format)
-  rate_of(all, format)
+  (top, bottom) = fraction_of(factors, format)
+  moved = rounded(top.mul_int(whole + change.units), bottom.mul_int(whole), format.rounding)
+  amount_of(moved, format)
 }
 
-// Returns the rate as a count of its last decimal place.
-fn rounded(factors: [Factor], format: Format) -> big.Integer {
-  require factors.all(factor => factor.average.time > 0)
+// Writes a rate with exactly the places that it was rounded to.
+pub fn rate_text(rate: Amount, format: Format) -> Text {
+  claim result == fixed_point_text(rate.units / 10.power(9 - format.places), format.places)
 
-  claim big.is_rounded_quotient(
-    result.value(),
-    numerator(factors) * format.per * 10.power(format.places),
-    denominator(factors),
-    format.rounding.mode,
-  )
-
-  claim result.value() == digits_of(factors, format) by {
-    rounds_as_named(
-      result.value(),
-      numerator(factors) * format.per * 10.power(format.places),
-      denominator(factors),
-      format.rounding,
-    )
-  }
-
-  (top, bottom) = fraction_of(factors, format)
-  top.div_rounded(bottom, format.rounding.mode) else panic("every average is above zero")
+  decimal.text(rate.units / 10.pow(9 - format.places), format.places)
 }
 
 // Returns whether either product is more than twice the other, before any rounding.
@@ -87,6 +68,10 @@ pub fn are_far_apart(factors: [Factor], others: [Factor], format: Format) -> Boo
   one.compare(other.mul_int(2)) > 0 or other.compare(one.mul_int(2)) > 0
 }
 
+// The Median that stands for a price of exactly 1.
+const median_of_one = 4_000_000_000
+
+// Returns the exact product as a top and a bottom, in the rate's last decimal place.
 fn fraction_of(factors: [Factor], format: Format) -> (big.Integer, big.Integer) {
   require factors.all(factor => factor.average.time > 0)
 
@@ -107,12 +92,44 @@ fn fraction_of(factors: [Factor], format: Format) -> (big.Integer, big.Integer) 
   (top.mul_int(format.per).mul_int(10.pow(format.places)), bottom)
 }
 
-// The exact product of the factors, as a top and a bottom, in the rate's last decimal place.
+fn rounded(top: big.Integer, bottom: big.Integer, rounding: Rounding) -> big.Integer {
+  proved require top.value() > 0 and bottom.value() > 0
+
+  claim big.is_rounded_quotient(result.value(), top.value(), bottom.value(), rounding.mode)
+  claim result.value() == round_once(top.value(), bottom.value(), rounding) by {
+    rounds_as_named(result.value(), top.value(), bottom.value(), rounding)
+  }
+
+  top.div_rounded(bottom, rounding.mode) else panic("every average is above zero")
+}
+
+// `digits` counts the rate's last decimal place. Returns none if it's zero or too large.
+fn amount_of(digits: big.Integer, format: Format) -> Amount? {
+  rate = Amount.units(try digits.mul_int(10.pow(9 - format.places)).to_int())
+  if 0 < rate <= max_amount { rate } else { none }
+}
+
+// The exact product of the factors is `numerator` over `denominator`.
+pub spec fn numerator(factors: [Factor]) -> Int {
+  claim result >= 0
+
+  last = factors.last() else return 1
+  numerator(factors[..factors.size - 1])
+    * if last.is_inverted { last.average.time * 4_000_000_000 } else { last.average.total }
+}
+
+pub spec fn denominator(factors: [Factor]) -> Int {
+  last = factors.last() else return 1
+  denominator(factors[..factors.size - 1])
+    * if last.is_inverted { last.average.total } else { last.average.time * 4_000_000_000 }
+}
+
+// That product for `per` units, as a top and a bottom, in the rate's last decimal place.
 pub spec fn exact_of(factors: [Factor], format: Format) -> (Int, Int) {
   (numerator(factors) * format.per * 10.power(format.places), denominator(factors))
 }
 
-// That product, rounded to a count of that place.
+// The same, rounded to a count of that place.
 pub spec fn digits_of(factors: [Factor], format: Format) -> Int {
   (top, bottom) = exact_of(factors, format)
   round_once(top, bottom, format.rounding)
@@ -128,20 +145,6 @@ pub spec fn is_far_from(a: (Int, Int), b: (Int, Int)) -> Bool {
 pub spec fn moved_digits(exact: (Int, Int), change: Int, rounding: Rounding) -> Int {
   opaque
   round_once(exact.0 * (10_000 + change), exact.1 * 10_000, rounding)
-}
-
-proof fn one_factor_more(factors: [Factor], all: [Factor], change: Int, format: Format) {
-  require all.last() is some(last)
-    and all[..all.size - 1] == factors
-    and not last.is_inverted
-    and last.average.time == 1
-    and last.average.total == (10_000 + change) * 400_000
-
-  claim digits_of(all, format) == moved_digits(exact_of(factors, format), change, format.rounding)
-
-  (top, bottom) = exact_of(factors, format)
-  prove exact_of(all, format) == (top * (10_000 + change) * 400_000, bottom * 10_000 * 400_000)
-  scale_is_ignored(top * (10_000 + change), bottom * 10_000, 400_000, format.rounding)
 }
 
 // What each way of rounding means, for a fraction that's above zero.
@@ -193,29 +196,4 @@ proof fn scale_is_ignored(top: Int, bottom: Int, scale: Int, rounding: Rounding)
   require scale > 0
 
   claim round_once(top * scale, bottom * scale, rounding) == round_once(top, bottom, rounding)
-}
-
-// The Median that stands for a price of exactly 1.
-const median_of_one = 4_000_000_000
-
-// The exact product of the factors is `numerator` over `denominator`.
-pub spec fn numerator(factors: [Factor]) -> Int {
-  claim result >= 0
-
-  last = factors.last() else return 1
-  numerator(factors[..factors.size - 1])
-    * if last.is_inverted { last.average.time * 4_000_000_000 } else { last.average.total }
-}
-
-pub spec fn denominator(factors: [Factor]) -> Int {
-  last = factors.last() else return 1
-  denominator(factors[..factors.size - 1])
-    * if last.is_inverted { last.average.total } else { last.average.time * 4_000_000_000 }
-}
-
-// Writes a rate with exactly the places that it was rounded to.
-pub fn rate_text(rate: Amount, format: Format) -> Text {
-  claim result == fixed_point_text(rate.units / 10.power(9 - format.places), format.places)
-
-  decimal.text(rate.units / 10.pow(9 - format.places), format.places)
 }
