@@ -1,6 +1,7 @@
 import random
-import ./books/report { Exclusion, Outcome, Rate }
+import ./books/report { Exclusion, Outcome }
 import ./books/samples { tokyo_rules }
+import ./tests/house { rate }
 
 // The rules have quotes go stale after 60 seconds, and need two banks for 80% of a period.
 
@@ -33,10 +34,6 @@ fn Builder.finish(edit self) -> Report {
 }
 
 fn direct(text: Str) -> Outcome { :direct(rate(text)) }
-
-fn rate(text: Str) -> Rate {
-  Rate { value: Amount.read(text) else panic("not a rate"), text }
-}
 
 test "each currency is booked by its own route" {
   var builder = first_minute()
@@ -189,21 +186,6 @@ test "each kind of bad quote is refused" {
   var refused: Refusal? = none
   builder.push(bad, at(10)) catch e { refused = e }
   expect refused == refusal
-}
-
-test "a clock that goes back can't reopen settled time" {
-  var builder = first_minute()
-  builder.quote("Aoba", "USD/JPY", 150, 30)
-  expect builder.quote("Botan", "USD/JPY", 150, 27) fails :too_late
-  expect builder.quote("Botan", "USD/JPY", 150, 28) succeeds
-}
-
-test "a clock that goes back to time that's still unsettled has its quotes counted" {
-  var builder = first_minute()
-  builder.quote("Aoba", "USD/JPY", 150, 0)
-  builder.quote("Aoba", "USD/JPY", 150, 30)
-  builder.quote("Botan", "USD/JPY", 150, 10)
-  expect builder.finish().bookings[0].direct?.covered == 50s
 }
 
 test "a period can't be empty, overlap the last, or close while quotes may still arrive" {

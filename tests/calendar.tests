@@ -2,7 +2,9 @@
 // otherwise.
 
 import time
-import ./house { house_rules, offer, pair, rate }
+import ./house {
+  book, close, day, dollar_rules, house_rules, january, offer, pair, period, rate, start, tokyo,
+}
 import /booking { Builder }
 import /books/calendar { Calendar, Holiday, Session }
 import /books/checks { BadRules }
@@ -10,37 +12,12 @@ import /books/report { Booking, Evidence, Exclusion, Period }
 import /books/rules { Currency, Rules }
 import /pricing/units { Amount }
 
-// The time since 1970 at which a day begins.
-fn day(date: Int) -> Duration { 1_798_988_400s + 24h * (date - 4) }
-
-fn period(start: Duration, end: Duration) -> Period {
-  Period { start: Moment.epoch() + start, end: Moment.epoch() + end }
-}
-
 fn whole_days(first: Int, last: Int) -> Period { period(day(first), day(last + 1)) }
-fn january(date: Int) -> Holiday { Holiday { year: 2027, month: 1, day: date } }
-
-fn tokyo() -> Calendar {
-  Calendar {
-    utc_offset: 9h,
-    sessions: List.filled_by(5, n => Session { weekday: n + 1, opens: 9h, closes: 17h }),
-    holidays: [january(1), january(11)],
-  }
-}
-
-fn dollar_rules(calendar: Calendar? = tokyo()) -> Rules {
-  Rules { ..house_rules([pair("USD/JPY", none)]), calendar }
-}
 
 fn quote_each_minute(edit builder: Builder, price: Amount, from: Duration, to: Duration) {
   for n in 0..(to - from) / 1m {
     expect offer(edit builder, price, price, from + 1m * n) is none
   }
-}
-
-// Closes the period, and moves on to the day after it.
-fn close(edit builder: Builder, closing: Period) -> List<Booking> {
-  builder.close(closing.end + 2s, Period { start: closing.end, end: closing.end + 24h }).bookings
 }
 
 fn stale(length: Duration, bank: Str = "Aoba", pair: Str = "USD/JPY") -> Exclusion {
@@ -58,7 +35,7 @@ const open_dates = [4, 5, 6, 7, 8, 12, 13, 14, 15, 18, 19, 20, 21, 22, 25, 26, 2
 
 // Aoba quotes 150 plus a tenth of the date at each open minute, and `after_hours` at the others.
 fn book_january(calendar: Calendar?, after_hours: Amount? = none) -> Booking {
-  var builder = Builder.new(dollar_rules(calendar), whole_days(1, 31))
+  var builder = start(dollar_rules(calendar), whole_days(1, 31))
   for date in 1..=31 {
     for hour in 0..24 {
       is_open = open_dates.has(date) and 9 <= hour < 17
@@ -88,7 +65,7 @@ test "that month is too thin with no calendar, or with one that's always open" {
 }
 
 test "quotes age by the clock, and one from before the opening counts while it's fresh" {
-  var builder = Builder.new(Rules { ..dollar_rules(), min_coverage: 0.01 }, whole_days(8, 12))
+  var builder = start(Rules { ..dollar_rules(tokyo()), min_coverage: 0.01 }, whole_days(8, 12))
   expect offer(edit builder, 150, 150, day(8) + 8h + 59m) is none
   expect offer(edit builder, 156, 156, day(8) + 16h + 59m + 30s) is none
   dollar = close(edit builder, whole_days(8, 12))[0]
@@ -107,7 +84,7 @@ fn book_around_lunch(last_quote: Duration) -> Booking {
   })
 
   rules.pairs[0].max_age = 60s
-  var builder = Builder.new(rules, whole_days(7, 7))
+  var builder = start(rules, whole_days(7, 7))
   quote_each_minute(edit builder, 150, day(7) + 9h, day(7) + 13h + 59m)
   expect offer(edit builder, 150, 150, day(7) + last_quote) is none
   close(edit builder, whole_days(7, 7))[0]
@@ -123,7 +100,7 @@ test "min_coverage is held against the open time, to the microsecond" {
 }
 
 test "a weekend and a holiday are closed, and an outage is too thin" {
-  var builder = Builder.new(dollar_rules(), whole_days(8, 8)), days = List<Booking>()
+  var builder = start(dollar_rules(tokyo()), whole_days(8, 8)), days = List<Booking>()
   for date in 8..=13 {
     if date <= 12 {
       quote_each_minute(edit builder, 150, day(date), day(date + 1))
@@ -137,9 +114,9 @@ test "a weekend and a holiday are closed, and an outage is too thin" {
   expect days[5].outcome == :too_thin and days[5].direct?.exclusions == [stale(8h)]
 }
 
-fn book_night(start: Duration) -> Booking {
-  night = period(start, day(8) + 9h)
-  var builder = Builder.new(dollar_rules(), night)
+fn book_night(from: Duration) -> Booking {
+  night = period(from, day(8) + 9h)
+  var builder = start(dollar_rules(tokyo()), night)
   quote_each_minute(edit builder, 150, day(7), day(9))
   close(edit builder, night)[0]
 }
@@ -163,7 +140,7 @@ fn book_euro(calendar: Calendar?) -> Booking {
 
   for edit listed in rules.pairs { listed.max_age = 60s }
 
-  var builder = Builder.new(rules, whole_days(7, 7))
+  var builder = start(rules, whole_days(7, 7))
   for minute in 0..1440 {
     now = 1m * minute
     for bank in rules.banks {
@@ -198,7 +175,7 @@ test "the share of the open time chooses the route" {
 
 // Books the dollar and the won from the 4th to `last`. Nobody quotes the won on the 5th.
 fn book_dollar_and_won(last: Int, has_holidays: Bool) -> List<Booking> {
-  var rules = dollar_rules()
+  var rules = dollar_rules(tokyo())
   rules.pairs.push(pair("USD/KRW", none))
   rules.currencies.push(Currency { code: "KRW", per: 100, places: 2 })
   if has_holidays {
@@ -207,7 +184,7 @@ fn book_dollar_and_won(last: Int, has_holidays: Bool) -> List<Booking> {
   }
 
   prices: List<(Int, Amount, Amount?)> = [(4, 150, 1400), (5, 153, none), (6, 159, 1350)]
-  var builder = Builder.new(rules, whole_days(4, last))
+  var builder = start(rules, whole_days(4, last))
   for (date, yen, won) in prices {
     for minute in 0..480 {
       stamp = day(date) + 9h + 1m * minute
@@ -238,31 +215,24 @@ test "a dollar holiday doesn't close a cross through the dollar" {
 }
 
 test "a currency's holidays need real dates, and a calendar" {
-  var rules = dollar_rules()
+  var rules = dollar_rules(tokyo())
   rules.currencies[0].holidays = [january(4), Holiday { year: 2027, month: 4, day: 31 }]
-  expect Builder.new(rules, whole_days(4, 4)) fails BadRules {
+  expect start(rules, whole_days(4, 4)) fails BadRules {
     message: "USD's holidays have 2027-04-31, which isn't a date from 1970 to 9999",
   }
 
   rules.calendar = none
   rules.currencies[0].holidays = [january(4)]
-  expect Builder.new(rules, whole_days(4, 4)) fails BadRules {
+  expect start(rules, whole_days(4, 4)) fails BadRules {
     message: "USD's holidays have 2027-01-04, but there's no calendar",
   }
 }
 
-fn book_silence(calendar: Calendar, silent: Period) -> Booking {
-  var builder = Builder.new(dollar_rules(calendar), silent)
-  close(edit builder, silent)[0]
-}
-
 test "holidays may be out of order, repeated, or on a day with no session" {
   holidays = [29, 11, 29, 12].map(date => Holiday { year: 2028, month: 2, day: date })
-  start = time.Date { year: 2028, month: 2, day: 1 }.start_of_day() - 9h
-  expect book_silence(
-    Calendar { ..tokyo(), holidays },
-    Period { start, end: start + 24h * 29 },
-  ).open == 152h
+  first = time.Date { year: 2028, month: 2, day: 1 }.start_of_day() - 9h
+  february = Period { start: first, end: first + 24h * 29 }
+  expect book(dollar_rules(Calendar { ..tokyo(), holidays }), [], february)[0].open == 152h
 }
 
 test "New York's sessions and holidays fall across the days of UTC" {
@@ -276,14 +246,12 @@ test "New York's sessions and holidays fall across the days of UTC" {
   }
 
   (date, open) = each((3, 2h), (4, 22h), (5, 0h), (10, 2h), (11, 5h))
-  dollar = book_silence(new_york, period(day(date) + 9h, day(date + 1) + 9h))
+  dollar = book(dollar_rules(new_york), [], period(day(date) + 9h, day(date + 1) + 9h))[0]
   expect dollar.open == open and is_closed(dollar) == (date == 5)
 }
 
 test "a bad calendar is refused, even if no currency is booked" {
   var rules = dollar_rules(Calendar { ..tokyo(), sessions: [] })
   if each(true, false) { rules.currencies.clear() }
-  expect Builder.new(rules, whole_days(4, 4)) fails BadRules {
-    message: "the calendar has no sessions",
-  }
+  expect start(rules, whole_days(4, 4)) fails BadRules { message: "the calendar has no sessions" }
 }

@@ -1,13 +1,13 @@
 // Which message is given when the rules have several faults.
 
-import ./house { house_rules, pair, start }
+import ./house { house_rules, january, pair, period, start }
 import /booking { BadPeriod }
-import /books/calendar { Calendar, Holiday }
+import /books/calendar { Calendar }
 import /books/checks { BadRules }
 import /books/rules { Currency, Rules }
 
 fn complaint(rules: Rules, length: Duration = 60s) -> Text? {
-  _ = start(rules, length) catch e {
+  _ = start(rules, period(0s, length)) catch e {
     return match e {
       BadRules(bad) => bad.message
       BadPeriod(bad) => bad.message()
@@ -71,7 +71,7 @@ test "each kind of fault in a name is looked for in all the names before the nex
 test "all of one pair's or currency's faults come before the next one's" {
   var rules = house_rules([pair("USD/JPY", 101), pair("EUR/JPY")])
   rules.pairs[1].max_age = 0s
-  rules.currencies[0].holidays = [Holiday { year: 2027, month: 1, day: 4 }]
+  rules.currencies[0].holidays = [january(4)]
   rules.currencies.push(Currency { code: "GBP", per: 0, places: 2 })
   expect complaint(rules) == "USD/JPY needs a max_spread from 0 to 100"
   rules.pairs = [pair("USD/JPY")]

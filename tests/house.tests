@@ -1,6 +1,8 @@
-// A house with one bank, for the tests in this folder.
+// A house with one bank, and the helpers that the builder's tests share. Each time is a Duration
+// since 1970 began in UTC.
 
 import /booking { Builder, Quote, Refusal }
+import /books/calendar { Calendar, Holiday, Session }
 import /books/report { Booking, Period, Rate }
 import /books/rules { Currency, Pair, Rules }
 import /pricing/units { Amount, Percent }
@@ -22,9 +24,37 @@ pub fn house_rules(pairs: [Pair], currency: Str = "USD") -> Rules {
   }
 }
 
-pub fn start(rules: Rules, length: Duration = 60s) -> Builder {
-  Builder.new(rules, Period { start: Moment.epoch(), end: Moment.epoch() + length })
+// These rules take any spread.
+pub fn dollar_rules(calendar: Calendar? = none, margin: Percent? = none) -> Rules {
+  var rules = Rules { ..house_rules([pair("USD/JPY", none)]), calendar }
+  rules.currencies[0].margin = margin
+  rules
 }
+
+pub fn euro_rules(pairs: [Str] = ["USD/JPY", "EUR/JPY", "EUR/USD"], via: Str = "USD") -> Rules {
+  Rules { ..house_rules(pairs.map(name => pair(name)), "EUR"), via }
+}
+
+// When a day of January 2027 begins in Tokyo.
+pub fn day(date: Int) -> Duration { 1_798_988_400s + 24h * (date - 4) }
+
+pub fn january(date: Int) -> Holiday { Holiday { year: 2027, month: 1, day: date } }
+
+pub fn tokyo() -> Calendar {
+  Calendar {
+    utc_offset: 9h,
+    sessions: List.filled_by(5, n => Session { weekday: n + 1, opens: 9h, closes: 17h }),
+    holidays: [january(1), january(11)],
+  }
+}
+
+pub fn period(start: Duration, end: Duration) -> Period {
+  Period { start: Moment.epoch() + start, end: Moment.epoch() + end }
+}
+
+pub const first_minute = period(0s, 60s)
+
+pub fn start(rules: Rules, first: Period = first_minute) -> Builder { Builder.new(rules, first) }
 
 // Pushes a quote, at its stamp unless `now` is given. Returns why it was refused, if it was.
 pub fn offer(
@@ -41,10 +71,24 @@ pub fn offer(
   none
 }
 
-// Closes a period of up to a day, and returns its one booking.
-pub fn finish(edit builder: Builder) -> Booking {
-  later = Moment.epoch() + 25h
-  builder.close(later, Period { start: later, end: later + 60s }).bookings[0]
+// Closes the builder's period, which is `closing`, and moves on to one that's as long.
+pub fn close(edit builder: Builder, closing: Period = first_minute) -> List<Booking> {
+  next = Period { start: closing.end, end: closing.end + (closing.end - closing.start) }
+  builder.close(closing.end + 2s, next).bookings
+}
+
+// Books one period from Aoba's quotes, each of which is a pair, its price and its stamp.
+pub fn book(
+  rules: Rules,
+  quotes: [(Str, Amount, Duration)],
+  during: Period = first_minute,
+) -> List<Booking> {
+  var builder = start(rules, during)
+  for (name, price, stamp) in quotes.sorted_by(quote => quote.2) {
+    expect offer(edit builder, price, price, stamp, pair: name) is none
+  }
+
+  close(edit builder, during)
 }
 
 pub fn rate(text: Str) -> Rate {

@@ -1,21 +1,16 @@
 // Which route gives a currency's rate, and when neither does.
 
-import ./house { finish, house_rules, offer, pair, rate, start }
-import /books/report { Booking, Outcome, Period }
+import ./house { book, close, house_rules, offer, pair, period, rate, start }
+import /books/report { Booking, Outcome }
 import /books/rules { Currency, Rules }
 import /pricing/units { Amount }
 
 const won = Currency { code: "KRW", per: 100, places: 2, margin: 1 }
 
-// Each quote is a pair, its price and its stamp.
-fn book(currency: Currency, quotes: [(Str, Amount, Duration)]) -> Booking {
+// Books one currency, under rules that have just the pairs that are quoted.
+fn book_alone(currency: Currency, quotes: [(Str, Amount, Duration)]) -> Booking {
   rules = house_rules(Set.of(quotes.map(quote => Text(quote.0))).map(name => pair(name, none)))
-  var builder = start(Rules { ..rules, currencies: [currency] })
-  for (name, price, stamp) in quotes.sorted_by(quote => quote.2) {
-    expect offer(edit builder, price, price, stamp, pair: name) is none
-  }
-
-  finish(edit builder)
+  book(Rules { ..rules, currencies: [currency] }, quotes)[0]
 }
 
 fn won_quotes(
@@ -27,30 +22,30 @@ fn won_quotes(
 }
 
 test "a pair that's quoted per 100 books no rate, and keeps its evidence" {
-  booking = book(won, won_quotes(912))
+  booking = book_alone(won, won_quotes(912))
   expect booking.outcome == :routes_disagree
   expect booking.buying is none and booking.selling is none
   expect booking.open == 60s and booking.direct?.coverage == 100 and booking.cross?.coverage == 100
 }
 
 test "the same pair books directly when it's quoted per 1" {
-  booking = book(won, won_quotes(9.12))
+  booking = book_alone(won, won_quotes(9.12))
   expect booking.outcome == :direct(rate("10.96"))
   expect booking.buying == rate("10.86") and booking.selling == rate("11.07")
 }
 
 test "the dollar is still booked beside it" {
   dollar = Currency { code: "USD", per: 1, places: 2 }
-  expect book(dollar, won_quotes(912)).outcome == :direct(rate("150.00"))
+  expect book_alone(dollar, won_quotes(912)).outcome == :direct(rate("150.00"))
 }
 
 test "routes that disagree come before a rate that's out of range" {
-  expect book(Currency { ..won, per: 1 }, won_quotes(912)).outcome == :routes_disagree
+  expect book_alone(Currency { ..won, per: 1 }, won_quotes(912)).outcome == :routes_disagree
 }
 
 fn euro_at(direct: Amount) -> Outcome {
   euro = Currency { code: "EUR", per: 1, places: 2 }
-  book(euro, [("USD/JPY", 150, 0s), ("EUR/USD", 1.08, 0s), ("EUR/JPY", direct, 0s)]).outcome
+  book_alone(euro, [("USD/JPY", 150, 0s), ("EUR/USD", 1.08, 0s), ("EUR/JPY", direct, 0s)]).outcome
 }
 
 test "exactly twice or half the cross is booked, and a billionth further isn't" {
@@ -59,13 +54,13 @@ test "exactly twice or half the cross is booked, and a billionth further isn't" 
 }
 
 test "the routes are compared only if both have enough coverage" {
-  enough = book(won, won_quotes(912, cross_from: 12s))
+  enough = book_alone(won, won_quotes(912, cross_from: 12s))
   expect enough.cross?.coverage == 80 and enough.outcome == :routes_disagree
 
-  thin = book(won, won_quotes(912, cross_from: 12s + 1us))
+  thin = book_alone(won, won_quotes(912, cross_from: 12s + 1us))
   expect thin.cross?.coverage == 79.99 and thin.outcome == :direct(rate("0.11"))
 
-  expect book(won, won_quotes(912, direct_from: 13s)).outcome == :cross(rate("10.96"))
+  expect book_alone(won, won_quotes(912, direct_from: 13s)).outcome == :cross(rate("10.96"))
 }
 
 test "each route is averaged over its own covered time before they're compared" {
@@ -74,7 +69,7 @@ test "each route is averaged over its own covered time before they're compared" 
     (Amount(6.480000001), Outcome.routes_disagree),
   )
 
-  euro = book(Currency { code: "EUR", per: 1, places: 2 }, [
+  euro = book_alone(Currency { code: "EUR", per: 1, places: 2 }, [
     ("USD/JPY", 150, 0s),
     ("EUR/USD", early, 0s),
     ("EUR/USD", 1.08, 12s),
@@ -96,11 +91,10 @@ test "a wrong dollar stops only a currency that has both routes, and only while 
   expect offer(edit builder, 36, 36, pair: "USD/THB") is none
   expect offer(edit builder, 150, 150, 60s) is none
 
-  next = Period { start: Moment.epoch() + 60s, end: Moment.epoch() + 120s }
-  expect builder.close(next.start + 2s, next).bookings.map(booking => booking.outcome)
+  expect close(edit builder).map(booking => booking.outcome)
     == [:direct(rate("15000.00")), :routes_disagree, :cross(rate("416.67"))]
 
-  second = builder.close(next.end + 2s, Period { start: next.end, end: next.end + 60s }).bookings
+  second = close(edit builder, period(60s, 120s))
   expect second.map(booking => booking.outcome)
     == [:direct(rate("150.00")), :direct(rate("163.00")), :cross(rate("4.17"))]
   expect second[1].buying == rate("161.37") and second[1].selling == rate("164.63")
@@ -108,7 +102,7 @@ test "a wrong dollar stops only a currency that has both routes, and only while 
 
 fn dong_direct_from(stamp: Duration) -> Booking {
   dong = Currency { code: "VND", per: 1, places: 2 }
-  book(dong, [("USD/JPY", 150, 0s), ("USD/VND", 25_000, 0s), ("VND/JPY", 0.004, stamp)])
+  book_alone(dong, [("USD/JPY", 150, 0s), ("USD/VND", 25_000, 0s), ("VND/JPY", 0.004, stamp)])
 }
 
 test "the cross isn't tried when the direct rate is out of range" {
@@ -119,8 +113,11 @@ test "the cross isn't tried when the direct rate is out of range" {
 }
 
 test "a pair is averaged the way round that it's listed" {
-  expect book(won, [("USD/JPY", 150, 0s), ("JPY/KRW", 8, 0s), ("JPY/KRW", 10, 30s)]).outcome
+  expect book_alone(won, [("USD/JPY", 150, 0s), ("JPY/KRW", 8, 0s), ("JPY/KRW", 10, 30s)]).outcome
     == :direct(rate("11.11"))
-  expect book(won, [("USD/JPY", 150, 0s), ("KRW/JPY", 0.125, 0s), ("KRW/JPY", 0.1, 30s)]).outcome
-    == :direct(rate("11.25"))
+  expect book_alone(won, [
+    ("USD/JPY", 150, 0s),
+    ("KRW/JPY", 0.125, 0s),
+    ("KRW/JPY", 0.1, 30s),
+  ]).outcome == :direct(rate("11.25"))
 }

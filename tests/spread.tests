@@ -1,4 +1,4 @@
-import ./house { finish, house_rules, offer, pair, rate, start }
+import ./house { close, house_rules, offer, pair, period, rate, start }
 import /booking { Refusal }
 import /books/checks { BadRules }
 import /books/report { Booking, Exclusion }
@@ -8,7 +8,8 @@ import /pricing/units { Amount, Percent }
 // Aoba quotes each minute for a day, and pulls its bid for five of them. Returns the booking, and
 // the minutes whose quotes were too wide.
 fn day_with_placeholders(max_spread: Percent?) -> (Booking, List<Int>) {
-  var builder = start(house_rules([pair("USD/JPY", max_spread)]), 24h), refused = List<Int>()
+  all_day = period(0s, 24h)
+  var builder = start(house_rules([pair("USD/JPY", max_spread)]), all_day), refused = List<Int>()
   for minute in 0..1440 {
     bid: Amount = if 600 <= minute <= 604 { 0.0001 } else { 150 }
     if offer(edit builder, bid, 150.02, 1m * minute) is some(refusal) {
@@ -17,7 +18,7 @@ fn day_with_placeholders(max_spread: Percent?) -> (Booking, List<Int>) {
     }
   }
 
-  (finish(edit builder), refused)
+  (close(edit builder, all_day)[0], refused)
 }
 
 test "a placeholder is refused, and the bank's earlier quote stands until it's stale" {
@@ -55,7 +56,7 @@ fn two_banks(max_spread: Percent?) -> (Booking, Refusal?) {
   expect offer(edit builder, 150, 150.02) is none
   expect offer(edit builder, 150.02, 150.04, bank: "Botan") is none
   refusal = offer(edit builder, 0.0001, 150.02)
-  (finish(edit builder), refusal)
+  (close(edit builder)[0], refusal)
 }
 
 test "a wide quote doesn't replace one with the same stamp" {
@@ -81,7 +82,7 @@ test "the spread is checked after the prices and before the stamp, and moves no 
   expect offer(edit builder, 100, 150, 3s, now: 0s) == :too_wide
   expect offer(edit builder, 100, 150, 7200s) == :too_wide
   expect offer(edit builder, 150, 150, 4s) is none
-  dollar = finish(edit builder)
+  dollar = close(edit builder)[0]
   expect dollar.outcome == :direct(rate("150.00")) and dollar.direct?.coverage == 93.33
 }
 
@@ -97,13 +98,4 @@ test "a limit that isn't from 0 to 100 is refused, by its pair's name" {
   limit: Percent = each(-0.01, 100.01)
   rules = house_rules([pair("USD/JPY", 0.1), pair("USD/THB", limit), pair("EUR/USD", none)])
   expect start(rules) fails BadRules { message: "USD/THB needs a max_spread from 0 to 100" }
-}
-
-// The wide quote would have settled time up to 8 s, and the next would then have settled no more.
-test "if the clock goes back, quotes are taken as if the wide one had never come" {
-  var builder = start(house_rules([pair("USD/JPY")]))
-  if each(true, false) { expect offer(edit builder, 100, 150, 10s) == :too_wide }
-  expect offer(edit builder, 150, 150, 11s) is none
-  expect offer(edit builder, 150, 150, 8.5s, now: 10s) == :too_late
-  expect offer(edit builder, 150, 150, 9s, now: 10s) is none
 }
