@@ -3,20 +3,20 @@
 set -eu
 
 lib=dist/c
-. hosts/cpp/build.sh
+. test/cpp/build.sh
 
-build tests
-dist/tests
+build test/cpp/header.cpp
+dist/header
 
-build feed
+build hosts/cpp/feed.cpp
 dist/feed 1799283300 60 < hosts/cpp/sample.log > dist/sample.out 2> dist/sample.err
-diff hosts/cpp/sample.out dist/sample.out
+diff test/cpp/sample.out dist/sample.out
 echo "line 11: the stamp is too far ahead of the feed's clock" | diff - dist/sample.err
 
 # A placeholder is refused with a warning, and changes no report.
 { cat hosts/cpp/sample.log; echo "1799283346040 1799283346000 Aoba USD/JPY 0.0001 150.02"; } |
   dist/feed 1799283300 60 > dist/wide.out 2> dist/wide.err
-diff hosts/cpp/sample.out dist/wide.out
+diff test/cpp/sample.out dist/wide.out
 { cat dist/sample.err; echo "line 26: the spread is too wide"; } | diff - dist/wide.err
 
 # The feed's limit is exactly 1%.
@@ -83,7 +83,7 @@ done
 for time in 0 1799283362000 253402300000000; do
   for quote in "$time Daiko USD/JPY 150 150" "$time Aoba JPY/USD 150 150" "$time Aoba USD/JPY 0 150" \
     "$time Aoba USD/JPY 151 150" "$time Aoba USD/JPY 100 150" "1799283320000 Aoba USD/JPY 150 150"; do
-    { head -n 11 $log; echo "$time $quote"; tail -n +12 $log; } | reports | cmp -s hosts/cpp/sample.out - ||
+    { head -n 11 $log; echo "$time $quote"; tail -n +12 $log; } | reports | cmp -s test/cpp/sample.out - ||
       fail "the log has $time $quote"
   done
 done
@@ -112,11 +112,11 @@ gives_up "a time is out of range" 253402300800 253402300800 < /dev/null
 gives_up "can't read the log" 1799283300 60 < hosts > dist/unread.out
 test ! -s dist/unread.out
 
-build load
+build test/cpp/load.cpp
 dist/load
 
-build backlog
+build test/cpp/backlog.cpp
 dist/backlog
 
-build month
+build test/cpp/month.cpp
 dist/month

@@ -8,12 +8,12 @@ if ! getconf GNU_LIBC_VERSION > /dev/null 2>&1; then
 fi
 
 lib=dist/memory_c
-. hosts/cpp/build.sh
+. test/cpp/build.sh
 
-build memory
+build test/cpp/memory.cpp
 dist/memory
 
 # A heap cuts small blocks from larger ones. This way, each of them can fail too.
 cc -O2 -Dbooking_WITHOUT_SPANS -c $lib/booking_rt.c -o $lib/booking_rt.o
-build memory
+build test/cpp/memory.cpp
 dist/memory

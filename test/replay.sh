@@ -3,7 +3,7 @@
 set -eu
 
 lib=dist/replay_c
-. hosts/cpp/build.sh
+. test/cpp/build.sh
 
-build replay
+build test/cpp/replay.cpp
 dist/replay

@@ -14,7 +14,7 @@ using namespace std::chrono_literals;
 
 static void expect(bool is_true, const char *condition, int line) {
   if (is_true) return;
-  std::printf("tests.cpp:%d: failed: %s\n", line, condition);
+  std::printf("header.cpp:%d: failed: %s\n", line, condition);
   std::exit(1);
 }
 
