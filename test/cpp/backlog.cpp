@@ -2,11 +2,11 @@
 // they're batched and ordered, and whenever the periods are closed.
 #include <algorithm>
 #include <cstdio>
-#include <ctime>
 #include <numeric>
 #include <random>
 
 #include "booking.hpp"
+#include "support.hpp"
 
 using namespace booking;
 using namespace std::chrono_literals;
@@ -24,7 +24,7 @@ struct Delivery { Duration batch; Order order; bool closes_late; };
 struct Run { std::vector<std::int64_t> rates; double cpu_seconds; };
 
 static Run run(Duration period_length, Delivery delivery) {
-  const std::clock_t began = std::clock();
+  const Stopwatch watch;
   const Rules rules{"JPY", "USD", {"Aoba"}, {{"USD/JPY", 30s, Percent{50}, 1}}, {{"USD", 1, 9}},
                     Percent{100'00}, Rounding::half_up, delivery.batch};
   Period period{start, start + period_length};
@@ -45,15 +45,13 @@ static Run run(Duration period_length, Delivery delivery) {
     if (delivery.order == Order::shuffled) std::shuffle(beats.begin(), beats.end(), rng);
     for (const std::int64_t n : beats) {
       const Amount price{150'000'000'000 + n * n % 1'000'003};
-      if (auto refusal = builder.push({"Aoba", "USD/JPY", price, price, start + n * beat}, now)) {
-        throw std::logic_error(message(*refusal));
-      }
+      give(builder, {"Aoba", "USD/JPY", price, price, start + n * beat}, now);
     }
     if (!delivery.closes_late) close_what_is_over(now);
   }
 
   close_what_is_over(start + half_day + rules.max_skew);
-  return {rates, static_cast<double>(std::clock() - began) / CLOCKS_PER_SEC};
+  return {rates, watch.cpu_seconds()};
 }
 
 // Work that grows with the square of the backlog takes far more than ten times as long here.

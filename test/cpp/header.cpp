@@ -6,6 +6,7 @@
 #include <thread>
 
 #include "booking.hpp"
+#include "support.hpp"
 
 using namespace booking;
 using namespace std::chrono_literals;
@@ -16,16 +17,6 @@ static void expect(bool is_true, const char *condition, int line) {
   if (is_true) return;
   std::printf("header.cpp:%d: failed: %s\n", line, condition);
   std::exit(1);
-}
-
-// Returns the message of the std::invalid_argument that `call` throws.
-template <class Call> static std::string complaint(Call call) {
-  try {
-    call();
-  } catch (const std::invalid_argument &error) {
-    return error.what();
-  }
-  return "";
 }
 
 static const Time start{1'800'000'000s};

@@ -3,6 +3,7 @@
 #include <cstdio>
 
 #include "booking.hpp"
+#include "support.hpp"
 
 using namespace booking;
 using namespace std::chrono_literals;
@@ -18,7 +19,7 @@ int main() {
 
   const Time start{1'800'000'000s}, end = start + 24h;
   Builder builder(rules, {start, end});
-  const auto began = std::chrono::steady_clock::now();
+  const Stopwatch watch;
   long pushed = 0;
   for (Time now = start - 1s; now < end; now += 1s) {
     for (int bank = 0; bank < 8; bank++) {
@@ -29,15 +30,14 @@ int main() {
         const std::int64_t half_spread = pushed % 1000;
         const Quote quote{rules.banks[bank], rules.pairs[pair].name, {mid - half_spread},
                           {mid + half_spread}, now + (7 - bank) * 100ms + pair * 1ms};
-        if (builder.push(quote, now)) return 1;
+        give(builder, quote, now);
         pushed++;
       }
     }
   }
 
   const Report report = builder.close(end + 5s, {end, end + 24h});
-  const std::chrono::duration<double> took = std::chrono::steady_clock::now() - began;
-  std::printf("%ld quotes took %.1f s.\n", pushed, took.count());
+  std::printf("%ld quotes took %.1f s.\n", pushed, watch.cpu_seconds());
 
   for (const Booking &item : report.bookings) {
     const bool is_dollar = item.currency == "USD";

@@ -11,6 +11,7 @@
 
 #include "booking.hpp"
 #include "scarce.hpp"
+#include "support.hpp"
 
 using namespace booking;
 using namespace std::chrono_literals;
@@ -44,23 +45,12 @@ static Quote dollar(std::string_view bank, Time stamp) {
 
 static std::unique_ptr<Builder> readme_builder() {
   auto builder = std::make_unique<Builder>(readme_rules(), first);
-  for (const char *bank : {"Aoba", "Botan"}) {
-    if (auto refusal = builder->push(dollar(bank, start), start)) throw std::logic_error(message(*refusal));
-  }
+  for (const char *bank : {"Aoba", "Botan"}) give(*builder, dollar(bank, start), start);
   return builder;
 }
 
 static bool closes_with_its_rate(Builder &builder) {
   return builder.close(end + 2s, next).bookings.at(0).rate.value().text == "150.26";
-}
-
-static bool complains(std::string_view complaint, const std::function<void()> &call) {
-  try {
-    call();
-  } catch (const std::invalid_argument &error) {
-    return error.what() == complaint;
-  }
-  return false;
 }
 
 static void test_calls_with_no_memory_left() {
@@ -83,11 +73,11 @@ static void test_calls_with_no_memory_left() {
     return message(refusal) == "a price has to be above 0 and at most a billion";
   });
   try_call("closing too early", [](Builder &builder) {
-    return complains("quotes for this period may still arrive", [&] { (void)builder.close(end, next); });
+    return complaint([&] { (void)builder.close(end, next); }) == "quotes for this period may still arrive";
   });
   try_call("closing on time", closes_with_its_rate);
   try_call("bad rules", [&](Builder &) {
-    return complains("via is \"usd\", but no pair joins that to JPY", [&] { Builder(bad_rules, first); });
+    return complaint([&] { Builder(bad_rules, first); }) == "via is \"usd\", but no pair joins that to JPY";
   });
 }
 
@@ -141,21 +131,6 @@ static void test_a_stopped_builder_makes_room_for_the_next() {
 static std::string text_of(const std::string &text) { return text; }
 static std::string text_of(std::optional<Refusal> refusal) { return refusal ? message(*refusal) : "taken"; }
 static std::string text_of(std::optional<Amount> price) { return price ? std::to_string(price->billionths) : "none"; }
-
-static std::string text_of(const Report &report) {
-  std::string text = std::to_string(report.period.start.time_since_epoch().count());
-  for (const Booking &item : report.bookings) {
-    text += " " + item.currency + " " + std::to_string(static_cast<int>(item.outcome));
-    for (const auto &rate : {item.rate, item.buying, item.selling}) text += " " + (rate ? rate->text : "none");
-    for (const auto &evidence : {item.direct, item.cross}) {
-      if (!evidence) continue;
-      text += " " + std::to_string(evidence->covered.count());
-      for (const std::string &pair : evidence->pairs) text += " " + pair;
-      for (const Exclusion &out : evidence->exclusions) text += " " + out.bank + std::to_string(out.stale.count());
-    }
-  }
-  return text;
-}
 
 // Makes a call, and counts only the allocations inside it. Any other exception ends the process.
 template <class Call> static std::string answer_to(Call call) {

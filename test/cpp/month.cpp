@@ -1,9 +1,9 @@
 // Tests that a month over Tokyo hours takes about as long with a long list of holidays as with none.
 // A quote comes each second, and each one settles time, so the calendar is consulted at every push.
 #include <cstdio>
-#include <ctime>
 
 #include "booking.hpp"
+#include "support.hpp"
 
 using namespace booking;
 using namespace std::chrono_literals;
@@ -13,7 +13,7 @@ struct Run { bool is_right; double cpu_seconds; };
 // Books January 2027. The calendar and the dollar both list 22 holidays a year, newest first, for
 // that many years from 2022 on. None of them is in a January.
 static Run run(int years) {
-  const std::clock_t began = std::clock();
+  const Stopwatch watch;
   Rules rules{"JPY", "USD", {"Aoba"}, {{"USD/JPY", 120s, Percent{50}, 1}}, {{"USD", 1, 2}},
               Percent{100'00}, Rounding::half_up, 0s, Calendar{9h, {}}};
   for (int weekday = 1; weekday <= 5; weekday++) rules.calendar->sessions.push_back({Weekday{weekday}, 9h, 17h});
@@ -31,14 +31,11 @@ static Run run(int years) {
   for (Time now = start; now < end; now += 1s) {
     const Duration clock = (now - start) % 24h;
     const Amount price{9h <= clock && clock < 17h ? 150'000'000'000 : 15'000'000'000};
-    if (auto refusal = builder.push({"Aoba", "USD/JPY", price, price, now}, now)) {
-      throw std::logic_error(message(*refusal));
-    }
+    give(builder, {"Aoba", "USD/JPY", price, price, now}, now);
   }
 
   const Booking dollar = builder.close(end, {end, end + 24h}).bookings.at(0);
-  return {dollar.rate && dollar.rate->text == "150.00" && dollar.open == 21 * 8h,
-          static_cast<double>(std::clock() - began) / CLOCKS_PER_SEC};
+  return {dollar.rate && dollar.rate->text == "150.00" && dollar.open == 21 * 8h, watch.cpu_seconds()};
 }
 
 int main() {

@@ -1,8 +1,8 @@
 // Tests that a short `max_skew` gives the same report as a long one, in about the same time.
 #include <cstdio>
-#include <ctime>
 
 #include "booking.hpp"
+#include "support.hpp"
 
 using namespace booking;
 using namespace std::chrono_literals;
@@ -25,32 +25,18 @@ static Run run(const Feed &feed, Duration max_skew) {
     rules.currencies.push_back({pair == 0 ? "USD" : code, 1, pair == 0 ? 2 : 4});
   }
 
-  const std::clock_t began = std::clock();
+  const Stopwatch watch;
   const Time end = start + feed.length;
   Builder builder(rules, {start, end});
   for (long n = 0; n < feed.length / feed.beat; n++) {
     const long bank = n % feed.banks, pair = n / feed.banks % (feed.pairs - feed.idle_pairs);
     const Amount price{150'000'000'000 + bank * 10'000'000};
     const Time now = start + n * feed.beat;
-    if (auto refusal = builder.push({rules.banks[bank], rules.pairs[pair].name, price, price, now}, now)) {
-      throw std::logic_error(message(*refusal));
-    }
+    give(builder, {rules.banks[bank], rules.pairs[pair].name, price, price, now}, now);
   }
 
   const Report report = builder.close(end + max_skew, {end, end + 24h});
-  return {report, static_cast<double>(std::clock() - began) / CLOCKS_PER_SEC};
-}
-
-static std::string text_of(const Report &report) {
-  std::string text;
-  for (const Booking &item : report.bookings) {
-    const Evidence &evidence = item.direct ? *item.direct : item.cross.value();
-    text += " " + (item.rate ? item.rate->text : "none") + " " + std::to_string(evidence.covered.count());
-    for (const Exclusion &out : evidence.exclusions) {
-      text += " " + out.bank + out.pair + std::to_string(out.stale.count()) + " " + std::to_string(out.stray.count());
-    }
-  }
-  return text;
+  return {report, watch.cpu_seconds()};
 }
 
 static int failures = 0;
