@@ -25,7 +25,8 @@ namespace booking {
 using Duration = std::chrono::microseconds;
 using Time = std::chrono::time_point<std::chrono::system_clock, Duration>;
 
-// Exact decimals. Amount{150'250'000'000} is 150.25, and Percent{25} is 0.25%.
+// Exact decimals. Amount{150'250'000'000} is 150.25, and Percent{25} is 0.25%. Never begin one
+// with 0, which C++ reads as octal.
 struct Amount { std::int64_t billionths; };
 struct Percent { std::int64_t hundredths; };
 

@@ -22,10 +22,10 @@ static Rules house_rules() {
   rules.banks = {"Aoba", "Botan", "Chidori"};
   for (const char *name : {"USD/JPY", "EUR/JPY", "EUR/USD", "USD/THB", "JPY/KRW"}) {
     // Stale after 30 seconds, a stray beyond 0.5%, two banks have to agree, and no spread above 1%.
-    rules.pairs.push_back({name, 30s, Percent{50}, 2, Percent{1'00}});
+    rules.pairs.push_back({name, 30s, Percent{50}, 2, Percent{100}});
   }
   rules.currencies = {{"USD", 1, 2}, {"EUR", 1, 2}, {"THB", 1, 4}, {"KRW", 100, 2}};
-  rules.min_coverage = Percent{80'00};
+  rules.min_coverage = Percent{8000};
   rules.rounding = Rounding::half_up;
   rules.max_skew = 2s;
   return rules;

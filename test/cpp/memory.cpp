@@ -30,11 +30,10 @@ static void passes(const std::string &name, const std::function<bool()> &test) {
   failures++;
 }
 
-// These are from README.md's "Call it".
 static const Time start{1'799'283'300s}, end = start + 60s;
 static const Period first{start, end}, next{end, end + 60s};
 
-static Rules readme_rules() {
+static Rules dollar_rules() {
   return {"JPY", "USD", {"Aoba", "Botan"}, {{"USD/JPY", 60s, Percent{50}, 2, Percent{1'00}}}, {{"USD", 1, 2}},
           Percent{80'00}, Rounding::half_up, 2s};
 }
@@ -43,8 +42,8 @@ static Quote dollar(std::string_view bank, Time stamp) {
   return {bank, "USD/JPY", read_price("150.24").value(), read_price("150.27").value(), stamp};
 }
 
-static std::unique_ptr<Builder> readme_builder() {
-  auto builder = std::make_unique<Builder>(readme_rules(), first);
+static std::unique_ptr<Builder> quoted_builder() {
+  auto builder = std::make_unique<Builder>(dollar_rules(), first);
   for (const char *bank : {"Aoba", "Botan"}) give(*builder, dollar(bank, start), start);
   return builder;
 }
@@ -54,11 +53,11 @@ static bool closes_with_its_rate(Builder &builder) {
 }
 
 static void test_calls_with_no_memory_left() {
-  Rules bad_rules = readme_rules();
+  Rules bad_rules = dollar_rules();
   bad_rules.via = "usd";
   const auto try_call = [](const char *name, const std::function<bool(Builder &)> &is_usual) {
     passes(name, [&] {
-      const auto builder = readme_builder();
+      const auto builder = quoted_builder();
       scarce::limit = scarce::used.load();
       try {
         return is_usual(*builder);
@@ -82,7 +81,7 @@ static void test_calls_with_no_memory_left() {
 }
 
 static void test_one_failed_allocation_loses_no_report() {
-  const auto counted = readme_builder();
+  const auto counted = quoted_builder();
   scarce::is_counting = true;
   failures += !closes_with_its_rate(*counted);
   scarce::is_counting = false;
@@ -91,7 +90,7 @@ static void test_one_failed_allocation_loses_no_report() {
   failures += allocations == 0;
   for (long n = 0; n < allocations; n++) {
     passes("allocation " + std::to_string(n) + " of a close", [&] {
-      const auto builder = readme_builder();
+      const auto builder = quoted_builder();
       scarce::first_to_fail = scarce::last_to_fail = n;
       scarce::is_counting = true;
       for (int tries = 0; tries < 2; tries++) {
@@ -118,12 +117,12 @@ static long pile_up(Builder &builder, long most) {
 static void test_a_stopped_builder_makes_room_for_the_next() {
   passes("a builder after one that filled the memory", [] {
     scarce::limit = 200'000 * 1024;
-    const auto bystander = readme_builder();
-    auto builder = readme_builder();
+    const auto bystander = quoted_builder();
+    auto builder = quoted_builder();
     if (pile_up(*builder, LONG_MAX) < 1'000'000) return false;
 
     builder.reset();
-    builder = readme_builder();
+    builder = quoted_builder();
     return pile_up(*builder, 1'000'000) == 1'000'000 && closes_with_its_rate(*bystander);
   });
 }
@@ -162,7 +161,7 @@ static std::vector<std::string> session(bool has_threads) {
   };
 
   // The long name doesn't fit inside a std::string.
-  Rules rules = readme_rules();
+  Rules rules = dollar_rules();
   rules.banks.push_back("a bank that never quotes");
   for (const char *name : {"EUR/JPY", "EUR/USD"}) rules.pairs.push_back({name, 60s, Percent{50}, 1});
   rules.currencies.push_back({"EUR", 1'000, 9, {{2027, 1, 4}}, Percent{1'00}});
