@@ -84,14 +84,7 @@ pub fn check_via(rules: Rules) fails BadRules {
   }
 }
 
-// Returns whether some pair has those two currencies, either way round.
-fn are_joined(rules: Rules, from: Str, to: Str) -> Bool {
-  claim result == (step(rules, from, to) is not none)
-
-  forward = "{from}/{to}"
-  backward = "{to}/{from}"
-  rules.pairs.any(pair => pair.name == forward or pair.name == backward)
-}
+fn are_joined(rules: Rules, from: Str, to: Str) -> Bool { rules.find_pair(from, to) is not none }
 
 pub fn check_calendar(calendar: Calendar) fails BadRules {
   claim succeeds == calendar.is_sound()

@@ -24,8 +24,7 @@ pub fn Leg.find(rules: Rules, from: Str, to: Str) -> Leg? {
         == if leg.factor.is_inverted { "{to}/{from}" } else { "{from}/{to}" }
   }
 
-  pair =
-    try rules.pairs.find_where(pair => pair.name == "{from}/{to}" or pair.name == "{to}/{from}")
+  pair = try rules.find_pair(from, to)
   is_inverted = rules.pairs[pair].name != "{from}/{to}"
   Leg.new(pair, is_inverted, rules.banks.size)
 }

@@ -3,6 +3,7 @@
 // are in checks.stet.
 
 import ./calendar { Calendar, Holiday }
+import ./path { step }
 import /pricing/consensus { Quorum }
 import /pricing/market { Market }
 import /pricing/rate { Rounding }
@@ -69,6 +70,15 @@ pub data Currency {
 // Its rate, and its buying and selling rates, can be worked out and written.
 pub spec fn Currency.has_sound_figures(self) -> Bool {
   @per >= 1 and 0 <= @places <= 9 and (if @margin is some(margin) { 0 <= margin < 100 })
+}
+
+// Returns the place of the pair that has those two currencies, either way round.
+pub fn Rules.find_pair(self, from: Str, to: Str) -> Size? {
+  claim result == step(self, from, to)?.pair
+
+  forward = "{from}/{to}"
+  backward = "{to}/{from}"
+  @pairs.find_where(pair => pair.name == forward or pair.name == backward)
 }
 
 pub spec fn Rules.is_open(self, currency: Currency, now: Int) -> Bool {
